@@ -1,0 +1,82 @@
+// A set of sources, written as the ones that are in it or as the ones that aren't. The same type
+// says what a listener wants, what it has given up and what a gateway is asking about.
+
+pub type Filter<Source: Key + Copy + Owned> = include(Set<Source>) | exclude(Set<Source>)
+
+pub fn Filter.only(sources: [Source]) -> Filter<Source> {
+  claim every source: Source { result.has(source) == sources.has(source) }
+
+  :include(Set.of(sources))
+}
+
+pub fn Filter.all_but(sources: [Source]) -> Filter<Source> {
+  claim every source: Source { result.has(source) == not sources.has(source) }
+
+  :exclude(Set.of(sources))
+}
+
+pub fn Filter.nothing() -> Filter<Source> { :include(Set()) }
+
+pub fn Filter.everything() -> Filter<Source> { :exclude(Set()) }
+
+pub fn Filter.has(self, source: Source) -> Bool {
+  match self {
+    :include(sources) => sources.has(source)
+    :exclude(sources) => not sources.has(source)
+  }
+}
+
+// An exclude list is never empty in this sense, since there may always be another source.
+pub fn Filter.is_empty(self) -> Bool {
+  claim if result {
+    every source: Source { not @has(source) }
+  }
+
+  self is :include(sources) and sources.is_empty()
+}
+
+pub fn Filter.intersection(self, other: Filter<Source>) -> Filter<Source> {
+  claim every source: Source { result.has(source) == (@has(source) and other.has(source)) }
+
+  match (self, other) {
+    (:include(a), :include(b)) => :include(common(a, b))
+    (:include(a), :exclude(b)) => :include(a.difference(b))
+    (:exclude(a), :include(b)) => :include(b.difference(a))
+    (:exclude(a), :exclude(b)) => :exclude(a.union(b))
+  }
+}
+
+pub fn Filter.difference(self, other: Filter<Source>) -> Filter<Source> {
+  claim every source: Source {
+    result.has(source) == (@has(source) and not other.has(source))
+  }
+
+  match (self, other) {
+    (:include(a), :include(b)) => :include(a.difference(b))
+    (:include(a), :exclude(b)) => :include(common(a, b))
+    (:exclude(a), :include(b)) => :exclude(a.union(b))
+    (:exclude(a), :exclude(b)) => :include(b.difference(a))
+  }
+}
+
+pub fn Filter.union(take self, other: Filter<Source>) -> Filter<Source> {
+  claim every source: Source {
+    result.has(source) == ((old self).has(source) or other.has(source))
+  }
+
+  match take self {
+    :include(a) => match other {
+      :include(b) => :include(a.union(b))
+      :exclude(b) => :exclude(b.difference(a))
+    }
+    :exclude(a) => match other {
+      :include(b) => :exclude(a.difference(b))
+      :exclude(b) => :exclude(common(a, b))
+    }
+  }
+}
+
+// Walks the smaller set, so that a question about one source is cheap however long a list is.
+fn common<Source: Key + Copy + Owned>(a: Set<Source>, b: Set<Source>) -> Set<Source> {
+  if a.size <= b.size { a.intersection(b) } else { b.intersection(a) }
+}
