@@ -1,0 +1,22 @@
+test "the default timeouts" {
+  timing = Timing {}
+  expect timing.interest_timeout() == 270s
+  expect timing.takeover_timeout() == 255s
+  expect timing.check_timeout() == 2s
+  expect timing.check_response_time() == 500ms
+  expect timing.startup_interval() == 31.25s
+}
+
+test "the timeouts follow the settings" {
+  timing = Timing { robustness: 3, query_interval: 10s, response_time: 4s, repeat_interval: 100ms }
+  expect timing.interest_timeout() == 38s
+  expect timing.takeover_timeout() == 32s
+  expect timing.check_timeout() == 300ms
+  expect timing.check_response_time() == 50ms
+  expect timing.startup_interval() == 4s
+}
+
+expect random_delay(10s, 0) == 0s
+expect random_delay(10s, draws / 2) == 5s
+expect random_delay(10s, draws - 1) == 10s - 10us
+expect random_delay(1_000_000h, draws / 4) == 250_000h
