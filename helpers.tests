@@ -1,0 +1,9 @@
+import ./filter { Filter }
+import ./message { Report }
+
+// The time that's this long after a test starts.
+pub fn at(elapsed: Duration) -> MonotonicTime { MonotonicTime.distant_past() + 1000h + elapsed }
+
+pub fn wants(group: Str, take wanted: Filter<Int>) -> Report<Text, Int> {
+  Report { group, wanted, dropped: Filter.nothing() }
+}
