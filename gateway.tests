@@ -1,6 +1,6 @@
-import ./helpers { at, wants }
+import ./helpers { at, general_query, wants }
 
-fn new_gateway(id: GatewayId = 5) -> Gateway<Text, Int> { Gateway.new(id) }
+fn new_gateway(id: GatewayId = 5) -> Gateway<Text, Int> { Gateway.new(id, at(0s)) }
 
 test "only the groups and sources that were asked for are forwarded" {
   var gateway = new_gateway()
@@ -50,4 +50,53 @@ test "next_expiry gives each time at which the filter shrinks" {
   expect gateway.next_expiry("news", at(280s)) == at(290s)
   expect gateway.next_expiry("news", at(290s)) is none
   expect gateway.next_expiry("sport", at(20s)) is none
+}
+
+// Ticks the gateway whenever it asks, and returns the times at which it sends a general query.
+fn general_query_times(edit gateway: Gateway<Text, Int>, until: Duration) -> List<Duration> {
+  var times = List<Duration>()
+  while gateway.next_tick() <= at(until) {
+    now = gateway.next_tick()
+    expect gateway.tick(now - 1us).is_empty()
+    for query in gateway.tick(now) {
+      if query.check is none { times.push(now - at(0s)) }
+    }
+  }
+
+  times
+}
+
+test "a new gateway asks at once, again soon, and then at each interval" {
+  var gateway = new_gateway()
+  expect general_query_times(edit gateway, 300s) == [0s, 31.25s, 156.25s, 281.25s]
+}
+
+test "a late tick sends one query, and not one for each that was missed" {
+  var gateway = new_gateway()
+  expect gateway.tick(at(1h)) == [general_query(5)]
+  expect gateway.tick(at(1h)).is_empty()
+}
+
+test "a gateway defers to a lower id, and takes over when that one goes quiet" {
+  var gateway = new_gateway()
+  gateway.hear_query(general_query(4), at(0s))
+  gateway.hear_query(general_query(4), at(100s))
+  expect not gateway.is_querier(at(355s - 1us)) and gateway.is_querier(at(355s))
+  expect general_query_times(edit gateway, 500s) == [355s, 480s]
+}
+
+test "a gateway doesn't defer to a higher id, or to its own echo" {
+  var gateway = new_gateway()
+  gateway.hear_query(general_query(each(5, 6), Timing { robustness: 7 }), at(0s))
+  expect gateway.is_querier(at(0s)) and gateway.timing == Timing {}
+  expect general_query_times(edit gateway, 40s) == [0s, 31.25s]
+}
+
+test "a gateway adopts the querier's timing, and keeps it when it takes over" {
+  slow = Timing { query_interval: 1000s }
+  var gateway = new_gateway()
+  gateway.hear_query(general_query(4, slow), at(0s))
+  gateway.hear_report(wants("news", Filter.only([1])), at(0s))
+  expect gateway.deadline("news", 1) == at(2020s)
+  expect gateway.tick(at(2005s)) == [general_query(5, slow)]
 }
