@@ -3,7 +3,7 @@
 
 import ./filter { Filter }
 import ./interest { Interest }
-import ./message { GatewayId, Query, Report }
+import ./message { Check, GatewayId, Query, Report }
 import ./timing { Timing }
 
 pub type Gateway<Group: Key + Copy + Owned, Source: Key + Copy + Owned> {
@@ -16,6 +16,27 @@ pub type Gateway<Group: Key + Copy + Owned, Source: Key + Copy + Owned> {
   next_general_query: MonotonicTime,
   // How many more general queries follow at the shorter startup interval.
   startup_queries: Int,
+  repeats: Heap<Repeat<Group, Source>>,
+}
+
+// The copies of a check that are still to be sent. They're sent even if the gateway has lost the
+// election since, because its sources are counting down.
+type Repeat<Group: Key + Copy + Owned, Source: Key + Copy + Owned> {
+  group: Group,
+  sources: Filter<Source>,
+  // The timing that the check began with.
+  timing: Timing,
+  // When the sources are cut off, unless somebody answers.
+  cutoff: MonotonicTime,
+  due: MonotonicTime,
+  copies_left: Int,
+}
+
+fn is_sooner<Group: Key + Copy + Owned, Source: Key + Copy + Owned>(
+  a: Repeat<Group, Source>,
+  b: Repeat<Group, Source>,
+) -> Bool {
+  a.due < b.due
 }
 
 // A new gateway is the querier until it hears otherwise, and its first query is due at once.
@@ -37,6 +58,7 @@ pub fn Gateway.new(
     defers_until: MonotonicTime.distant_past(),
     next_general_query: now,
     startup_queries: timing.robustness - 1,
+    repeats: Heap(),
   }
 }
 
@@ -79,18 +101,70 @@ pub fn Gateway.groups(self, now: MonotonicTime) -> List<Group> {
   })
 }
 
-pub fn Gateway.hear_report(edit self, report: Report<Group, Source>, now: MonotonicTime) {
+// Takes in a listener's report. If it drops sources that are being forwarded, the querier returns a
+// check for the caller to send, and cuts them off unless somebody answers.
+pub fn Gateway.hear_report(
+  edit self,
+  report: Report<Group, Source>,
+  now: MonotonicTime,
+) -> Query<Group, Source>? {
   claim every group: Group, source: Source {
     was = (old self).deadline(group, source)
-    is_wanted = group == report.group and report.wanted.has(source)
     @deadline(group, source)
-      == if is_wanted { max(was, now + @timing.interest_timeout()) } else { was }
+      == if group == report.group and report.wanted.has(source) {
+        max(was, now + @timing.interest_timeout())
+      } else if group == report.group and report.dropped.has(source) and @is_querier(now) {
+        min(was, now + @timing.check_timeout())
+      } else {
+        was
+      }
   }
+
+  // No source loses any time without the listeners being asked about it, and given time to answer.
+  claim every group: Group, source: Source {
+    if @deadline(group, source) < (old self).deadline(group, source) {
+      result is some(query)
+        and query.asks_about(group, source)
+        and @deadline(group, source) >= now + query.response_time() * 2
+    }
+  }
+
+  claim if result is some(query) {
+    @is_querier(now) and query.check is not none and query.timing == @timing
+  }
+
+  claim @id == old @id and @timing == old @timing and @defers_until == old @defers_until
 
   if not report.wanted.is_empty() {
     edit interest = @interests.get_or_insert(report.group, Interest.new())
     interest.extend(report.wanted, now + @timing.interest_timeout())
   }
+
+  if report.dropped.is_empty() or not @is_querier(now) { return none }
+  @start_check(report.group, report.dropped.difference(report.wanted), now)
+}
+
+fn Gateway.start_check(
+  edit self,
+  group: Group,
+  dropped: Filter<Source>,
+  now: MonotonicTime,
+) -> Query<Group, Source>? {
+  edit interest = try @interests.get(group)
+  cutoff = now + @timing.check_timeout()
+
+  // A source that will end by then anyway is left out, so a repeated departure starts nothing new.
+  sources = interest.wanted_at(cutoff, dropped)
+  if sources.is_empty() { return none }
+  interest.shorten(sources, cutoff)
+
+  if @timing.robustness > 1 {
+    due = now + @timing.repeat_interval
+    copies_left = @timing.robustness - 1
+    @repeats.push(Repeat { group, sources, timing: @timing, cutoff, due, copies_left }, is_sooner)
+  }
+
+  Query { from: @id, timing: @timing, check: Check { group, sources, is_answered: false } }
 }
 
 // Takes in another gateway's query. The gateway's own, if the channel echoes them, are ignored.
@@ -104,9 +178,30 @@ pub fn Gateway.hear_query(edit self, query: Query<Group, Source>, now: Monotonic
       }
   }
 
+  claim every group: Group, source: Source {
+    was = (old self).deadline(group, source)
+    is_checked =
+      query.check is some(check) and not check.is_answered and query.asks_about(group, source)
+    @deadline(group, source)
+      == if is_checked and query.from != @id {
+        min(was, now + query.timing.check_timeout())
+      } else {
+        was
+      }
+  }
+
+  if query.from == @id { return }
+  if query.check is some(check) {
+    if not check.is_answered and edit @interests.get(check.group) is some(interest) {
+      interest.shorten(check.sources, now + query.timing.check_timeout())
+    }
+
+    return
+  }
+
   // Only a general query renews everyone's interest. If a check could put off the takeover too, a
   // querier that died just after one would be replaced too late.
-  if query.check is none and query.from < @id {
+  if query.from < @id {
     @timing = query.timing
     @defers_until = now + query.timing.takeover_timeout()
     @next_general_query = @defers_until
@@ -115,7 +210,10 @@ pub fn Gateway.hear_query(edit self, query: Query<Group, Source>, now: Monotonic
 }
 
 // When `tick` next has work to do. Ask again after each call that edits the gateway.
-pub fn Gateway.next_tick(self) -> MonotonicTime { @next_general_query }
+pub fn Gateway.next_tick(self) -> MonotonicTime {
+  repeat = @repeats.peek() else return @next_general_query
+  min(repeat.due, @next_general_query)
+}
 
 // Returns the queries that are due, for the caller to send. It does no harm to call it early.
 pub fn Gateway.tick(edit self, now: MonotonicTime) -> List<Query<Group, Source>> {
@@ -128,6 +226,37 @@ pub fn Gateway.tick(edit self, now: MonotonicTime) -> List<Query<Group, Source>>
     } else {
       @next_general_query = now + @timing.query_interval
     }
+  }
+
+  // These are all taken out first, so that none is sent twice in one tick.
+  var due = List<Repeat<Group, Source>>()
+  while @repeats.peek() is some(repeat) and repeat.due <= now {
+    due.push(@repeats.pop(is_sooner) else panic("the heap has a first item"))
+  }
+
+  for repeat in take due {
+    queries.append(@repeated_checks(repeat))
+    if repeat.copies_left > 1 {
+      next = now + repeat.timing.repeat_interval
+      @repeats.push(Repeat { ..repeat, due: next, copies_left: repeat.copies_left - 1 }, is_sooner)
+    }
+  }
+
+  queries
+}
+
+// Splits a check into the sources that nobody has answered for yet, and the rest.
+fn Gateway.repeated_checks(self, repeat: Repeat<Group, Source>) -> List<Query<Group, Source>> {
+  answered = match @interests.get(repeat.group) {
+    some(interest) => interest.wanted_at(repeat.cutoff, repeat.sources)
+    none => Filter.nothing()
+  }
+
+  var queries = List<Query<Group, Source>>()
+  for (sources, is_answered) in [(repeat.sources.difference(answered), false), (answered, true)] {
+    if sources.is_empty() { continue }
+    check = Check { group: repeat.group, sources, is_answered }
+    queries.push(Query { from: @id, timing: repeat.timing, check })
   }
 
   queries

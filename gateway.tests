@@ -1,12 +1,17 @@
-import ./helpers { at, general_query, wants }
+import ./helpers { at, check_query, drops, general_query, wants }
 
 fn new_gateway(id: GatewayId = 5) -> Gateway<Text, Int> { Gateway.new(id, at(0s)) }
+
+// Passes in a report that shouldn't start a check.
+fn Gateway.hear(edit self, report: Report<Group, Source>, elapsed: Duration) {
+  expect @hear_report(report, at(elapsed)) is none
+}
 
 test "only the groups and sources that were asked for are forwarded" {
   var gateway = new_gateway()
   expect not gateway.forwards("news", 1, at(0s))
-  gateway.hear_report(wants("news", Filter.only([1])), at(0s))
-  gateway.hear_report(wants("news", Filter.only([2])), at(0s))
+  gateway.hear(wants("news", Filter.only([1])), 0s)
+  gateway.hear(wants("news", Filter.only([2])), 0s)
   expect gateway.forwards("news", 1, at(0s)) and gateway.forwards("news", 2, at(0s))
   expect not gateway.forwards("news", 3, at(0s)) and not gateway.forwards("sport", 1, at(0s))
   expect gateway.filter("news", at(0s)) == Filter.only([1, 2])
@@ -18,15 +23,15 @@ test "a source is blocked only if every listener does without it, whoever report
   reports.swap(0, each(0..3))
   reports.swap(1, each(1..3))
   var gateway = new_gateway()
-  for filter in reports { gateway.hear_report(wants("news", filter), at(0s)) }
+  for filter in reports { gateway.hear(wants("news", filter), 0s) }
   expect gateway.filter("news", at(0s)) == Filter.all_but([2])
 }
 
 test "interest ends at exactly its timeout, counted from the last report" {
   var gateway = new_gateway()
   filter = each(Filter.only([1]), Filter.everything())
-  gateway.hear_report(wants("news", filter), at(0s))
-  gateway.hear_report(wants("news", filter), at(100s))
+  gateway.hear(wants("news", filter), 0s)
+  gateway.hear(wants("news", filter), 100s)
   expect gateway.forwards("news", 1, at(370s - 1us)) and not gateway.forwards("news", 1, at(370s))
   expect gateway.groups(at(370s - 1us)) == ["news"] and gateway.groups(at(370s)).is_empty()
 }
@@ -34,17 +39,17 @@ test "interest ends at exactly its timeout, counted from the last report" {
 // RFC 3376 would give source 1 a whole new timeout here.
 test "a report that excludes a source doesn't keep it alive" {
   var gateway = new_gateway()
-  gateway.hear_report(wants("news", Filter.everything()), at(0s))
-  gateway.hear_report(wants("news", Filter.all_but([1])), at(100s))
+  gateway.hear(wants("news", Filter.everything()), 0s)
+  gateway.hear(wants("news", Filter.all_but([1])), 100s)
   expect gateway.filter("news", at(270s - 1us)) == Filter.everything()
   expect gateway.filter("news", at(270s)) == Filter.all_but([1])
 }
 
 test "next_expiry gives each time at which the filter shrinks" {
   var gateway = new_gateway()
-  gateway.hear_report(wants("news", Filter.only([1])), at(0s))
-  gateway.hear_report(wants("news", Filter.all_but([1, 2])), at(10s))
-  gateway.hear_report(wants("news", Filter.only([3])), at(20s))
+  gateway.hear(wants("news", Filter.only([1])), 0s)
+  gateway.hear(wants("news", Filter.all_but([1, 2])), 10s)
+  gateway.hear(wants("news", Filter.only([3])), 20s)
   expect gateway.next_expiry("news", at(20s)) == at(270s)
   expect gateway.next_expiry("news", at(270s)) == at(280s)
   expect gateway.next_expiry("news", at(280s)) == at(290s)
@@ -96,7 +101,98 @@ test "a gateway adopts the querier's timing, and keeps it when it takes over" {
   slow = Timing { query_interval: 1000s }
   var gateway = new_gateway()
   gateway.hear_query(general_query(4, slow), at(0s))
-  gateway.hear_report(wants("news", Filter.only([1])), at(0s))
+  gateway.hear(wants("news", Filter.only([1])), 0s)
   expect gateway.deadline("news", 1) == at(2020s)
   expect gateway.tick(at(2005s)) == [general_query(5, slow)]
+}
+
+// A querier that heard at the start that this is wanted, and has no general query due for a while.
+fn forwarding(wanted: Filter<Int>, timing: Timing = Timing {}) -> Gateway<Text, Int> {
+  var gateway = Gateway<Text, Int>.new(5, at(0s), timing)
+  _ = gateway.tick(at(0s))
+  gateway.hear(wants("news", wanted), 0s)
+  gateway
+}
+
+test "a source that's dropped is checked twice, and then cut off" {
+  var gateway = forwarding(Filter.only([1, 2]))
+  check = check_query(5, Filter.only([1]))
+  expect gateway.hear_report(drops("news", Filter.only([1, 3])), at(10s)) == check
+  expect gateway.next_tick() == at(11s) and gateway.tick(at(11s)) == [check]
+  expect gateway.next_tick() == at(31.25s)
+  expect gateway.filter("news", at(12s - 1us)) == Filter.only([1, 2])
+  expect gateway.filter("news", at(12s)) == Filter.only([2])
+}
+
+test "a check is sent as many times as the robustness says" {
+  robustness = each(1..=4)
+  var gateway = forwarding(Filter.everything(), Timing { robustness })
+  expect gateway.hear_report(drops("news", Filter.everything()), at(10s)) is not none
+  for second in 1..=6 {
+    expect gateway.tick(at(10s + second * 1s)).size == if second < robustness { 1 } else { 0 }
+    expect gateway.forwards("news", 1, at(10s + second * 1s)) == (second < robustness)
+  }
+}
+
+test "an answer keeps a source, and the check's next copy says so" {
+  var gateway = forwarding(Filter.everything())
+  _ = gateway.hear_report(drops("news", Filter.everything()), at(10s))
+  gateway.hear(wants("news", Filter.only([1])), 10.5s)
+  unanswered = check_query(5, Filter.all_but([1]))
+  expect gateway.tick(at(11s)) == [unanswered, check_query(5, Filter.only([1]), is_answered: true)]
+  expect gateway.filter("news", at(12s)) == Filter.only([1])
+}
+
+test "a newly excluded source is only blocked after a check" {
+  var gateway = forwarding(Filter.all_but([1]))
+  query = gateway.hear_report(drops("news", Filter.only([1, 2])), at(10s))
+  expect query == check_query(5, Filter.only([2]))
+  expect gateway.filter("news", at(12s - 1us)) == Filter.all_but([1])
+  expect gateway.filter("news", at(12s)) == Filter.all_but([1, 2])
+}
+
+test "a repeated departure neither starts a check nor puts off the cut" {
+  var gateway = forwarding(Filter.only([1]))
+  _ = gateway.hear_report(drops("news", Filter.only([1])), at(10s))
+  gateway.hear(drops("news", Filter.only([1])), each(10s, 11.5s))
+  expect gateway.deadline("news", 1) == at(12s)
+}
+
+test "dropping what isn't forwarded, or is wanted in the same report, starts no check" {
+  var gateway = forwarding(Filter.only([1]))
+  gateway.hear(drops("sport", Filter.everything()), 10s)
+  gateway.hear(
+    Report { group: "news", wanted: Filter.only([1]), dropped: Filter.everything() },
+    10s,
+  )
+  expect gateway.deadline("news", 1) == at(280s) and gateway.groups(at(10s)) == ["news"]
+}
+
+test "another gateway leaves the check to the querier, and counts down when it hears it" {
+  var gateway = forwarding(Filter.only([1, 2, 3]))
+  gateway.hear_query(general_query(4), at(0s))
+  gateway.hear(drops("news", Filter.everything()), 10s)
+  expect gateway.deadline("news", 1) == at(270s)
+
+  gateway.hear_query(check_query(4, Filter.only([1])), at(10s))
+  gateway.hear_query(check_query(4, Filter.only([2]), is_answered: true), at(10s))
+  gateway.hear_query(check_query(5, Filter.only([3])), at(10s))
+  expect gateway.deadline("news", 1) == at(12s)
+  expect gateway.filter("news", at(12s)) == Filter.only([2, 3])
+
+  // The checks didn't put off the takeover.
+  expect gateway.next_tick() == at(255s)
+}
+
+test "a gateway that loses the election finishes the check that it began" {
+  var gateway = forwarding(Filter.only([1]))
+  _ = gateway.hear_report(drops("news", Filter.only([1])), at(10s))
+  gateway.hear_query(general_query(4, Timing { repeat_interval: 1m }), at(10.5s))
+  expect gateway.tick(at(11s)) == [check_query(5, Filter.only([1]))]
+}
+
+test "a source is checked if it would outlast the check at all" {
+  var gateway = forwarding(Filter.only([1]))
+  expect gateway.hear_report(drops("news", Filter.only([1])), at(268s - 1us)) is not none
+  expect gateway.deadline("news", 1) == at(270s - 1us)
 }
