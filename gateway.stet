@@ -17,6 +17,8 @@ pub type Gateway<Group: Key + Copy + Owned, Source: Key + Copy + Owned> {
   // How many more general queries follow at the shorter startup interval.
   startup_queries: Int,
   repeats: Heap<Repeat<Group, Source>>,
+  // When to free what has ended. No answer depends on this being done in time.
+  next_sweep: MonotonicTime,
 }
 
 // The copies of a check that are still to be sent. They're sent even if the gateway has lost the
@@ -59,6 +61,7 @@ pub fn Gateway.new(
     next_general_query: now,
     startup_queries: timing.robustness - 1,
     repeats: Heap(),
+    next_sweep: now + timing.query_interval,
   }
 }
 
@@ -97,7 +100,7 @@ pub fn Gateway.next_expiry(self, group: Group, now: MonotonicTime) -> MonotonicT
 // The groups that have anything forwarded, in no particular order.
 pub fn Gateway.groups(self, now: MonotonicTime) -> List<Group> {
   @interests.filter_map((group, interest) => {
-    if interest.next_deadline(now) is none { none } else { copy group }
+    if interest.has_ended(now) { none } else { copy group }
   })
 }
 
@@ -211,12 +214,23 @@ pub fn Gateway.hear_query(edit self, query: Query<Group, Source>, now: Monotonic
 
 // When `tick` next has work to do. Ask again after each call that edits the gateway.
 pub fn Gateway.next_tick(self) -> MonotonicTime {
-  repeat = @repeats.peek() else return @next_general_query
-  min(repeat.due, @next_general_query)
+  next = min(@next_general_query, @next_sweep)
+  repeat = @repeats.peek() else return next
+  min(repeat.due, next)
 }
 
 // Returns the queries that are due, for the caller to send. It does no harm to call it early.
 pub fn Gateway.tick(edit self, now: MonotonicTime) -> List<Query<Group, Source>> {
+  // A tick never changes what's forwarded from now on.
+  claim every group: Group, source: Source {
+    max(@deadline(group, source), now) == max((old self).deadline(group, source), now)
+  }
+
+  if now >= @next_sweep {
+    sweep(edit @interests, now)
+    @next_sweep = now + @timing.query_interval
+  }
+
   var queries = List<Query<Group, Source>>()
   if now >= @next_general_query {
     queries.push(Query { from: @id, timing: @timing, check: none })
@@ -260,4 +274,18 @@ fn Gateway.repeated_checks(self, repeat: Repeat<Group, Source>) -> List<Query<Gr
   }
 
   queries
+}
+
+fn sweep<Group: Key + Copy + Owned, Source: Key + Copy + Owned>(
+  edit interests: Map<Group, Interest<Source>>,
+  now: MonotonicTime,
+) {
+  claim every group: Group, source: Source {
+    after = interests.get(group)?.deadline(source) else now
+    before = (old interests).get(group)?.deadline(source) else now
+    max(after, now) == max(before, now)
+  }
+
+  for _, edit interest in interests { interest.forget_ended(now) }
+  interests.retain((_, interest) => not interest.has_ended(now))
 }

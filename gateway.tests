@@ -181,7 +181,7 @@ test "another gateway leaves the check to the querier, and counts down when it h
   expect gateway.filter("news", at(12s)) == Filter.only([2, 3])
 
   // The checks didn't put off the takeover.
-  expect gateway.next_tick() == at(255s)
+  expect general_query_times(edit gateway, 300s) == [255s]
 }
 
 test "a gateway that loses the election finishes the check that it began" {
@@ -195,4 +195,13 @@ test "a source is checked if it would outlast the check at all" {
   var gateway = forwarding(Filter.only([1]))
   expect gateway.hear_report(drops("news", Filter.only([1])), at(268s - 1us)) is not none
   expect gateway.deadline("news", 1) == at(270s - 1us)
+}
+
+test "groups that have ended are freed, whether or not the gateway is the querier" {
+  var gateway = forwarding(Filter.everything())
+  if each(false, true) { gateway.hear_query(general_query(4), at(200s)) }
+  gateway.hear(wants("sport", Filter.all_but([1])), 200s)
+  _ = general_query_times(edit gateway, 400s)
+  expect gateway.interests.keys() == ["sport"]
+  expect gateway.filter("sport", at(400s)) == Filter.all_but([1])
 }

@@ -128,3 +128,20 @@ pub fn Interest.next_deadline(self, now: MonotonicTime) -> MonotonicTime? {
 
   next
 }
+
+// Frees the entries of sources that have ended. In exclude mode they're the block list, and stay.
+pub fn Interest.forget_ended(edit self, now: MonotonicTime) {
+  claim every source: Source {
+    max(@deadline(source), now) == max((old self).deadline(source), now)
+  }
+
+  if @unlisted <= now { @listed.retain((_, deadline) => now < deadline) }
+}
+
+pub fn Interest.has_ended(self, now: MonotonicTime) -> Bool {
+  claim if result {
+    every source: Source { @deadline(source) <= now }
+  }
+
+  @unlisted <= now and @listed.all((_, deadline) => deadline <= now)
+}

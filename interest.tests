@@ -27,6 +27,17 @@ test "a source is no longer listed once it shares the others' deadline" {
   expect interest.listed.keys() == [100]
 }
 
+test "sources that have ended are freed, but not while they're being blocked" {
+  var interest = Interest<Int>.new()
+  interest.extend(Filter.only([1]), at(5))
+  interest.extend(Filter.all_but([1]), at(10))
+  interest.extend(Filter.only([2]), at(20))
+  interest.forget_ended(at(9))
+  expect interest.filter_at(9) == Filter.all_but([1])
+  interest.forget_ended(at(10))
+  expect interest.listed.keys() == [2]
+}
+
 type Named = Int where 0 <= it <= 2
 type Second = Int where 0 <= it <= 5
 data Move { is_extension: Bool, is_exclude: Bool, sources: List<Named>, time: Second }
