@@ -1,6 +1,7 @@
 // The gateway's side: it merges reports into a timed filter for each group, says what to forward,
 // and does the asking unless a gateway with a lower id does.
 
+import ./agenda { Agenda }
 import ./filter { Filter }
 import ./interest { Interest }
 import ./message { Check, GatewayId, Query, Report }
@@ -16,7 +17,7 @@ pub type Gateway<Group: Key + Copy + Owned, Source: Key + Copy + Owned> {
   next_general_query: MonotonicTime,
   // How many more general queries follow at the shorter startup interval.
   startup_queries: Int,
-  repeats: Heap<Repeat<Group, Source>>,
+  repeats: Agenda<Repeat<Group, Source>>,
   // When to free what has ended. No answer depends on this being done in time.
   next_sweep: MonotonicTime,
 }
@@ -30,15 +31,7 @@ type Repeat<Group: Key + Copy + Owned, Source: Key + Copy + Owned> {
   timing: Timing,
   // When the sources are cut off, unless somebody answers.
   cutoff: MonotonicTime,
-  due: MonotonicTime,
   copies_left: Int,
-}
-
-fn is_sooner<Group: Key + Copy + Owned, Source: Key + Copy + Owned>(
-  a: Repeat<Group, Source>,
-  b: Repeat<Group, Source>,
-) -> Bool {
-  a.due < b.due
 }
 
 // A new gateway is the querier until it hears otherwise, and its first query is due at once.
@@ -60,7 +53,7 @@ pub fn Gateway.new(
     defers_until: MonotonicTime.distant_past(),
     next_general_query: now,
     startup_queries: timing.robustness - 1,
-    repeats: Heap(),
+    repeats: Agenda.new(),
     next_sweep: now + timing.query_interval,
   }
 }
@@ -162,9 +155,8 @@ fn Gateway.start_check(
   interest.shorten(sources, cutoff)
 
   if @timing.robustness > 1 {
-    due = now + @timing.repeat_interval
-    copies_left = @timing.robustness - 1
-    @repeats.push(Repeat { group, sources, timing: @timing, cutoff, due, copies_left }, is_sooner)
+    repeat = Repeat { group, sources, timing: @timing, cutoff, copies_left: @timing.robustness - 1 }
+    @repeats.add(now + @timing.repeat_interval, repeat)
   }
 
   Query { from: @id, timing: @timing, check: Check { group, sources, is_answered: false } }
@@ -214,9 +206,7 @@ pub fn Gateway.hear_query(edit self, query: Query<Group, Source>, now: Monotonic
 
 // When `tick` next has work to do. Ask again after each call that edits the gateway.
 pub fn Gateway.next_tick(self) -> MonotonicTime {
-  next = min(@next_general_query, @next_sweep)
-  repeat = @repeats.peek() else return next
-  min(repeat.due, next)
+  min(@next_general_query, min(@repeats.next_due(), @next_sweep))
 }
 
 // Returns the queries that are due, for the caller to send. It does no harm to call it early.
@@ -242,17 +232,11 @@ pub fn Gateway.tick(edit self, now: MonotonicTime) -> List<Query<Group, Source>>
     }
   }
 
-  // These are all taken out first, so that none is sent twice in one tick.
-  var due = List<Repeat<Group, Source>>()
-  while @repeats.peek() is some(repeat) and repeat.due <= now {
-    due.push(@repeats.pop(is_sooner) else panic("the heap has a first item"))
-  }
-
-  for repeat in take due {
+  for repeat in @repeats.take_due(now) {
     queries.append(@repeated_checks(repeat))
     if repeat.copies_left > 1 {
       next = now + repeat.timing.repeat_interval
-      @repeats.push(Repeat { ..repeat, due: next, copies_left: repeat.copies_left - 1 }, is_sooner)
+      @repeats.add(next, Repeat { ..repeat, copies_left: repeat.copies_left - 1 })
     }
   }
 
