@@ -1,4 +1,5 @@
-import ./helpers { at, drops, wants }
+import ./helpers { at, check_query, drops, general_query, wants }
+import ./timing { draws }
 
 fn new_listener(timing: Timing = Timing {}) -> Listener<Text, Int> { Listener.new(timing) }
 
@@ -44,4 +45,67 @@ test "a change that has been undone isn't repeated as it was" {
   expect listener.tick(at(1s))
     == [Report { group: "news", wanted: Filter.only([2]), dropped: Filter.only([1]) }]
   expect listener.tick(at(1.5s)) == [drops("news", Filter.only([1]))]
+}
+
+// A listener that has finished announcing that it wants this of the group "news".
+fn listening_to(filter: Filter<Int>) -> Listener<Text, Int> {
+  var listener = new_listener()
+  _ = listener.listen("news", filter, at(0s))
+  _ = listener.tick(at(1s))
+  listener
+}
+
+test "a general query is answered once, for every group, after the delay that was drawn" {
+  var listener = listening_to(Filter.all_but([1]))
+  _ = listener.listen("sport", Filter.only([2]), at(1s))
+  _ = listener.tick(at(2s))
+  listener.hear_query(general_query(5), at(10s), draws / 4)
+  expect listener.next_tick() == at(12.5s) and listener.tick(at(12.5s - 1us)).is_empty()
+  expect listener.tick(at(12.5s))
+    == [wants("news", Filter.all_but([1])), wants("sport", Filter.only([2]))]
+  expect listener.next_tick() == MonotonicTime.distant_future()
+}
+
+test "a check is answered for just the sources that are asked about and wanted" {
+  var listener = listening_to(Filter.all_but([1]))
+  listener.hear_query(check_query(5, Filter.only([1, 2]), each(false, true)), at(10s), draws / 2)
+  expect listener.next_tick() == at(10.25s)
+  expect listener.tick(at(10.25s)) == [wants("news", Filter.only([2]))]
+  expect listener.next_tick() == MonotonicTime.distant_future()
+}
+
+test "a check on sources that aren't wanted is ignored" {
+  var listener = each(new_listener(), listening_to(Filter.only([2])))
+  listener.hear_query(check_query(5, Filter.only([1])), at(10s), 0)
+  expect listener.next_tick() == MonotonicTime.distant_future()
+}
+
+test "checks that overlap get one answer, at the sooner time" {
+  var listener = listening_to(Filter.everything())
+  (first, second) = each((draws / 2, draws - 1), (draws - 1, draws / 2))
+  listener.hear_query(check_query(5, Filter.only([1])), at(10s), first)
+  listener.hear_query(check_query(5, Filter.only([2])), at(10s), second)
+  expect listener.tick(at(10.25s)) == [wants("news", Filter.only([1, 2]))]
+}
+
+test "a check doesn't wait for a general answer, or hurry it" {
+  var listener = listening_to(Filter.everything())
+  listener.hear_query(general_query(5), at(10s), draws / 2)
+  listener.hear_query(check_query(5, Filter.only([1])), at(10s), 0)
+  expect listener.tick(at(10s)) == [wants("news", Filter.only([1]))]
+  expect listener.next_tick() == at(15s)
+}
+
+test "a listener that leaves before its answer is due doesn't answer" {
+  var listener = listening_to(Filter.everything())
+  listener.hear_query(each(general_query(5), check_query(5, Filter.only([1]))), at(10s), 1)
+  _ = listener.leave("news", at(10s))
+  expect listener.tick(at(10.5s)).is_empty()
+}
+
+test "a listener adopts the querier's timing" {
+  var listener = new_listener()
+  listener.hear_query(general_query(5, Timing { repeat_interval: 3s }), at(0s), draws - 1)
+  _ = listener.listen("news", Filter.everything(), at(0s))
+  expect listener.next_tick() == at(3s)
 }
