@@ -1,8 +1,38 @@
 // Tracks which groups and sources anyone on a shared channel wants, so that a gateway forwards a
 // feed only while somebody behind it cares.
+//
+// A Listener and a Gateway do no input or output. The caller passes in each message and the time,
+// sends whatever is returned to everyone on the channel, and calls `tick` when `next_tick` says.
 
 pub module
 
+must only panic explicitly
+
 import ./filter
+import ./gateway
+import ./listener
+import ./message
+import ./timing
+
+pub type Robustness = timing.Robustness
+
+pub type Listener<Group: Key + Copy + Owned, Source: Key + Copy + Owned> =
+  listener.Listener<Group, Source>
+
+pub type Gateway<Group: Key + Copy + Owned, Source: Key + Copy + Owned> =
+  gateway.Gateway<Group, Source>
 
 pub type Filter<Source: Key + Copy + Owned> = filter.Filter<Source>
+
+pub type Report<Group: Key + Copy + Owned, Source: Key + Copy + Owned> =
+  message.Report<Group, Source>
+
+pub type Query<Group: Key + Copy + Owned, Source: Key + Copy + Owned> = message.Query<Group, Source>
+pub type Check<Group: Key + Copy + Owned, Source: Key + Copy + Owned> = message.Check<Group, Source>
+pub type GatewayId = message.GatewayId
+
+pub type Timing = timing.Timing
+pub type Draw = timing.Draw
+
+// `Random.below(draws)` makes a Draw.
+pub const draws = timing.draws
