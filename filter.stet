@@ -28,9 +28,7 @@ pub fn Filter.has(self, source: Source) -> Bool {
 
 // An exclude list is never empty in this sense, since there may always be another source.
 pub fn Filter.is_empty(self) -> Bool {
-  claim if result {
-    every source: Source { not @has(source) }
-  }
+  claim result == (self is :include(_) and every source: Source { not @has(source) })
 
   self is :include(sources) and sources.is_empty()
 }

@@ -21,6 +21,7 @@ pub type Gateway<Group: Key + Copy + Owned, Source: Key + Copy + Owned> {
   // When to free what has ended. No answer depends on this being done in time.
   next_sweep: MonotonicTime,
 }
+  claim @next_general_query >= @defers_until
 
 // The copies of a check that are still to be sent. They're sent even if the gateway has lost the
 // election since, because its sources are counting down.
@@ -79,7 +80,7 @@ pub fn Gateway.filter(self, group: Group, now: MonotonicTime) -> Filter<Source> 
   interest.wanted_at(now, Filter.everything())
 }
 
-// When the group's filter next shrinks, if nothing more is heard.
+// When the group's filter next shrinks, if nothing more is heard and it isn't empty already.
 pub fn Gateway.next_expiry(self, group: Group, now: MonotonicTime) -> MonotonicTime? {
   claim every source: Source {
     if @forwards(group, source, now) {
@@ -216,6 +217,10 @@ pub fn Gateway.tick(edit self, now: MonotonicTime) -> List<Query<Group, Source>>
     max(@deadline(group, source), now) == max((old self).deadline(group, source), now)
   }
 
+  claim every query in result { query.check is not none or @is_querier(now) }
+  claim if now >= old @next_general_query { result.first() is some(query) and query.check is none }
+  claim @id == old @id and @timing == old @timing and @defers_until == old @defers_until
+
   if now >= @next_sweep {
     sweep(edit @interests, now)
     @next_sweep = now + @timing.query_interval
@@ -245,6 +250,8 @@ pub fn Gateway.tick(edit self, now: MonotonicTime) -> List<Query<Group, Source>>
 
 // Splits a check into the sources that nobody has answered for yet, and the rest.
 fn Gateway.repeated_checks(self, repeat: Repeat<Group, Source>) -> List<Query<Group, Source>> {
+  claim every query in result { query.check is not none }
+
   answered = match @interests.get(repeat.group) {
     some(interest) => interest.wanted_at(repeat.cutoff, repeat.sources)
     none => Filter.nothing()

@@ -1,0 +1,160 @@
+// The rules that take several calls, on both sides, to state. This file is only here for its
+// proofs, and the package's users can't import it.
+
+import ./gateway { Gateway }
+import ./listener { Listener, asks_for }
+import ./message { Query, Report }
+import ./timing { Draw }
+
+// Somebody leaves, and `stayer` still wants the source. Either the source loses no time, or it's
+// still forwarded when the slowest answer arrives, and that answer renews it in full.
+pub fn departure_spares_the_others(
+  edit gateway: Gateway<Int, Int>,
+  edit stayer: Listener<Int, Int>,
+  departure: Report<Int, Int>,
+  group: Int,
+  source: Int,
+  now: MonotonicTime,
+  latency: Duration,
+  draw: Draw,
+) -> Bool {
+  require stayer.wants(group, source)
+  require 0s <= latency and latency * 4 < gateway.timing.repeat_interval
+
+  claim result
+
+  before = gateway.deadline(group, source)
+  check = gateway.hear_report(departure, now)
+  if gateway.deadline(group, source) >= before { return true }
+
+  query = check else return false
+  stayer.hear_query(query, now + latency, draw)
+  answered = now + latency + query.response_time()
+  arrives = answered + latency
+  if not gateway.forwards(group, source, arrives) { return false }
+
+  deliver(edit gateway, stayer.tick(answered), group, source, arrives)
+  gateway.deadline(group, source) >= arrives + gateway.timing.interest_timeout()
+}
+
+// Reports that don't drop a source cost it no time, and one that wants it renews it.
+fn deliver(
+  edit gateway: Gateway<Int, Int>,
+  reports: [Report<Int, Int>],
+  group: Int,
+  source: Int,
+  now: MonotonicTime,
+) {
+  proved require every report in reports { report.group != group or not report.dropped.has(source) }
+
+  claim gateway.timing == old gateway.timing
+  claim if asks_for(reports, group, source) {
+    gateway.deadline(group, source) >= now + gateway.timing.interest_timeout()
+  }
+
+  for at, report in reports {
+    invariant gateway.timing == old gateway.timing
+    invariant if asks_for(reports[..at], group, source) {
+      gateway.deadline(group, source) >= now + gateway.timing.interest_timeout()
+    }
+
+    _ = gateway.hear_report(report, now)
+  }
+}
+
+// Once the listeners' answers to a general query are in, a source that any of them wants isn't
+// blocked, whatever the others exclude or drop, and whatever the gateway believed before.
+pub fn no_wanted_source_is_blocked(
+  edit gateway: Gateway<Int, Int>,
+  listeners: [Listener<Int, Int>],
+  group: Int,
+  source: Int,
+  asked: MonotonicTime,
+  now: MonotonicTime,
+  draw: Draw,
+) {
+  require asked + gateway.timing.response_time <= now < MonotonicTime.distant_future()
+
+  claim if any listener in listeners { listener.wants(group, source) } {
+    gateway.forwards(group, source, now)
+  }
+
+  query = Query<Int, Int> { from: gateway.id, timing: gateway.timing, check: none }
+  for index, original in listeners {
+    invariant if any listener in listeners[..index] { listener.wants(group, source) } {
+      gateway.forwards(group, source, now)
+    }
+
+    var listener = copy original
+    listener.hear_query(query, asked, draw)
+    spec was_forwarded = gateway.forwards(group, source, now)
+    answers = listener.tick(now)
+    for at, answer in answers {
+      invariant if was_forwarded or asks_for(answers[..at], group, source) {
+        gateway.forwards(group, source, now)
+      }
+
+      _ = gateway.hear_report(answer, now)
+    }
+  }
+}
+
+pub type Event = report(Report<Int, Int>) | query(Query<Int, Int>) | tick
+
+// Whether the event renews the source, or starts to cut it off.
+spec fn concerns(event: Event, group: Int, source: Int) -> Bool {
+  match event {
+    :report(report) =>
+      report.group == group and (report.wanted.has(source) or report.dropped.has(source))
+    :query(query) => query.check is not none and query.asks_about(group, source)
+    :tick => false
+  }
+}
+
+// A source is reported once, and never spoken of again. It's forwarded up to its timeout and not a
+// microsecond longer, whatever else happens up to `now`, and however often the gateway is ticked.
+pub fn interest_ends_on_time(
+  edit gateway: Gateway<Int, Int>,
+  report: Report<Int, Int>,
+  source: Int,
+  heard: MonotonicTime,
+  events: [(MonotonicTime, Event)],
+  now: MonotonicTime,
+) {
+  spec timeout = heard + old gateway.timing.interest_timeout()
+
+  require report.wanted.has(source)
+  require gateway.deadline(report.group, source) <= heard + gateway.timing.interest_timeout()
+  proved require every entry in events {
+    entry.0 <= now and not concerns(entry.1, report.group, source)
+  }
+
+  claim gateway.forwards(report.group, source, now) == (now < timeout)
+
+  _ = gateway.hear_report(report, heard)
+  for (time, event) in events {
+    invariant gateway.forwards(report.group, source, now) == (now < timeout)
+
+    match event {
+      :report(other) => _ = gateway.hear_report(other, time)
+      :query(query) => gateway.hear_query(query, time)
+      :tick => _ = gateway.tick(time)
+    }
+  }
+}
+
+// A caller that copies a group's filter, and sleeps until its next expiry, never has a stale copy.
+pub fn filter_holds_until_it_expires(
+  gateway: Gateway<Int, Int>,
+  group: Int,
+  source: Int,
+  now: MonotonicTime,
+  later: MonotonicTime,
+) -> Bool {
+  require now <= later
+
+  claim result
+
+  if gateway.next_expiry(group, now) is some(expiry) and expiry <= later { return true }
+  gateway.filter(group, now).has(source) == gateway.forwards(group, source, later)
+}

@@ -1,0 +1,46 @@
+// One run of each law, to show that what it requires can be met.
+
+import ./filter { Filter }
+import ./helpers { at }
+import ./timing { draws }
+
+fn wanting(take filter: Filter<Int>) -> Listener<Int, Int> {
+  var listener = Listener<Int, Int>.new()
+  _ = listener.listen(7, filter, at(0s))
+  listener
+}
+
+fn joining() -> Report<Int, Int> {
+  Report { group: 7, wanted: Filter.everything(), dropped: Filter.nothing() }
+}
+
+test "a departure spares the listener that stays" {
+  var gateway = Gateway<Int, Int>.new(1, at(0s)), stayer = wanting(Filter.only([1]))
+  _ = gateway.hear_report(joining(), at(0s))
+  departure = Report { group: 7, wanted: Filter<Int>.nothing(), dropped: Filter.everything() }
+  expect departure_spares_the_others(
+    edit gateway,
+    edit stayer,
+    departure,
+    7,
+    1,
+    at(5s),
+    100ms,
+    draws - 1,
+  )
+  expect gateway.filter(7, at(7s)) == Filter.only([1])
+}
+
+test "a source that one listener excludes and another wants isn't blocked" {
+  var gateway = Gateway<Int, Int>.new(1, at(0s))
+  listeners = [wanting(Filter.only([1])), wanting(Filter.all_but([1, 2]))]
+  no_wanted_source_is_blocked(edit gateway, listeners, 7, 1, at(0s), at(10s), 0)
+  expect gateway.filter(7, at(10s)) == Filter.all_but([2])
+}
+
+test "interest outlasts a tick, and its filter holds until it ends" {
+  var gateway = Gateway<Int, Int>.new(1, at(0s))
+  interest_ends_on_time(edit gateway, joining(), 1, at(0s), [(at(200s), Event.tick)], at(269s))
+  expect gateway.deadline(7, 1) == at(270s)
+  expect filter_holds_until_it_expires(gateway, 7, 1, at(200s), at(269s))
+}
