@@ -13,6 +13,52 @@ pub data Timing {
   repeat_interval: Duration = 1s,
 } where 0s < response_time < query_interval and repeat_interval > 0s
 
+// For values from outside. Returns none if they make no sense.
+pub fn Timing.of(
+  robustness: Int,
+  query_interval: Duration,
+  response_time: Duration,
+  repeat_interval: Duration,
+) -> Timing? {
+  if not (0s < response_time < query_interval and repeat_interval > 0s) { return none }
+  Timing {
+    robustness: try Robustness.of(robustness),
+    query_interval,
+    response_time,
+    repeat_interval,
+  }
+}
+
+// JSON has no form for a Duration, so every format writes a Timing as this.
+pub data WrittenTiming {
+  robustness: Int,
+  query_micros: Int,
+  response_micros: Int,
+  repeat_micros: Int,
+}
+
+pub Timing is StandIn {
+  fn stand_in(self) -> WrittenTiming {
+    WrittenTiming {
+      robustness: @robustness,
+      query_micros: @query_interval.micros(),
+      response_micros: @response_time.micros(),
+      repeat_micros: @repeat_interval.micros(),
+    }
+  }
+
+  rejection = "must be positive throughout, with a response time that's under its query interval"
+
+  fn from_stand_in(take written: WrittenTiming) -> Timing? {
+    Timing.of(
+      written.robustness,
+      try Duration.checked_from_micros(written.query_micros),
+      try Duration.checked_from_micros(written.response_micros),
+      try Duration.checked_from_micros(written.repeat_micros),
+    )
+  }
+}
+
 // How long a report keeps a source forwarded. The second response time lets a gateway that takes
 // over collect its answers before the old ones run out.
 pub fn Timing.interest_timeout(self) -> Duration {

@@ -16,6 +16,12 @@ test "the timeouts follow the settings" {
   expect timing.startup_interval() == 4s
 }
 
+expect Timing.of(2, 125s, 10s, 1s) == Timing {}
+expect Timing.of(0, 125s, 10s, 1s) is none
+expect Timing.of(2, 10s, 10s, 1s) is none
+expect Timing.of(2, 125s, 0s, 1s) is none
+expect Timing.of(2, 125s, 10s, 0s) is none
+
 expect random_delay(10s, 0) == 0s
 expect random_delay(10s, draws / 2) == 5s
 expect random_delay(10s, draws - 1) == 10s - 10us
