@@ -11,3 +11,14 @@
 4. A feed is forwarded only while somebody cares: nothing starts or prolongs it but a report that wants it, and it ends soon after its last listener leaves.
 5. A listener answers in time for all that it wants, and never asks for what it doesn't want.
 6. The gateways settle on one that does the asking, and if it dies another takes over before any feed is lost.
+
+## Other rules
+- A report that excludes a source leaves its deadline alone. RFC 3376 sometimes renews it, which would break rules 3 and 4.
+- A source that's both wanted and dropped in one report counts as wanted.
+- A departure never puts a cut off, and starts no check for a source that would end by then anyway.
+- A new gateway forwards nothing until it hears reports. It asks at once, and its first `robustness` general queries are a quarter of the query interval apart, or the response time if that's longer.
+- Every gateway keeps filters and answers `forwards`, whether or not it's the querier. Choosing which one carries a feed is up to the caller.
+- Only general queries count in the election. A gateway that loses it still finishes the checks that it began.
+- A gateway adopts the timing of one that it defers to, and keeps it after a takeover. A listener adopts that of any general query. Deadlines that are already set stay as they are, so give all gateways the same timing, or a feed may pause as one hands over to another.
+- A listener answers all waiting checks together, at the soonest of their delays, and says nothing if it wants none of their sources. It never stays quiet because another has answered.
+- A late tick sends each thing that's due once, and counts the next interval from then. It never makes a feed last longer.
