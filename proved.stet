@@ -52,14 +52,7 @@ fn deliver(
     gateway.deadline(group, source) >= now + gateway.timing.interest_timeout()
   }
 
-  for at, report in reports {
-    invariant gateway.timing == old gateway.timing
-    invariant if asks_for(reports[..at], group, source) {
-      gateway.deadline(group, source) >= now + gateway.timing.interest_timeout()
-    }
-
-    _ = gateway.hear_report(report, now)
-  }
+  for report in reports { _ = gateway.hear_report(report, now) }
 }
 
 // Once the listeners' answers to a general query are in, a source that any of them wants isn't
@@ -133,8 +126,6 @@ pub fn interest_ends_on_time(
 
   _ = gateway.hear_report(report, heard)
   for (time, event) in events {
-    invariant gateway.forwards(report.group, source, now) == (now < timeout)
-
     match event {
       :report(other) => _ = gateway.hear_report(other, time)
       :query(query) => gateway.hear_query(query, time)
