@@ -113,20 +113,7 @@ pub fn Interest.next_deadline(self, now: MonotonicTime) -> MonotonicTime? {
     if now < @deadline(source) { result is some(next) and now < next <= @deadline(source) }
   }
 
-  var next: MonotonicTime? = if now < @unlisted { @unlisted } else { none }
-  for _, deadline in @listed {
-    invariant every source: Source {
-      if not _rest.has(source) and now < @deadline(source) {
-        next is some(time) and time <= @deadline(source)
-      }
-    }
-
-    invariant if next is some(time) { now < time }
-
-    if now < deadline { next = min(next else deadline, deadline) }
-  }
-
-  next
+  (@listed.values() + [@unlisted]).filter(deadline => now < deadline).min()
 }
 
 // Frees the entries of sources that have ended. In exclude mode they're the block list, and stay.
