@@ -76,11 +76,11 @@ Nothing is authenticated, and memory grows with what's reported, so on a channel
 
 ## What's proved
 These are proved with Ints for groups and sources. The first three are in proved.stet.
-- **A departure doesn't cut off what another listener wants.** If the check and its answer are delivered, each in under a quarter of the repeat interval, the source is still forwarded when the answer arrives, and is renewed in full. That's for one departure, at the querier, from any state.
-- **A wanted source isn't blocked.** When the answers to a general query arrive, a source that any listener wants is forwarded, whatever the others exclude or drop.
-- **Interest ends at exactly its timeout,** if no later report wants or drops that source and no check names it, whatever other messages and ticks come between.
+- **A departure doesn't cut off what another listener wants.** If the check and its answer are delivered, each in under a quarter of the repeat interval, the source either loses no time, or is still forwarded when the answer arrives and is renewed in full. That's for one departure, at the querier, from any state.
+- **A wanted source isn't blocked.** At the moment that the answers to a general query arrive together, a source that any listener wants is forwarded, whatever the others exclude or drop.
+- **Interest ends at exactly its timeout,** if no earlier report gave that source longer, no later one wants or drops it, and no check names it, whatever other messages and ticks come between.
 - Only a report that wants a source starts or prolongs it. A report shortens a source only at the querier, which then returns a check that asks about it.
-- A listener reports exactly what changed, never asks for what it doesn't want or drops what it does, and answers in time for all that it's asked about and wants.
+- A listener reports exactly what changed, never asks for what it doesn't want or drops what it does, and if it's ticked when it asks, answers in time for all that it's asked about and wants.
 - A gateway defers exactly when it hears a general query from a lower id, and sends none of its own until the takeover timeout has passed.
 - `filter` agrees with `forwards`, and holds until `next_expiry` if nothing more is heard.
 
