@@ -186,6 +186,9 @@ pub fn Gateway.hear_query(edit self, query: Query<Group, Source>, now: Monotonic
       }
   }
 
+  claim @id == old @id
+  claim @timing == if query.check is none and query.from < @id { query.timing } else { old @timing }
+
   if query.from == @id { return }
   if query.check is some(check) {
     if not check.is_answered and edit @interests.get(check.group) is some(interest) {

@@ -191,6 +191,19 @@ test "a gateway that loses the election finishes the check that it began" {
   expect gateway.tick(at(11s)) == [check_query(5, Filter.only([1]))]
 }
 
+test "every copy of a check keeps to the timing that the check began with" {
+  timing = Timing { robustness: 4 }
+  var gateway = forwarding(Filter.only([1]), timing)
+  _ = gateway.hear_report(drops("news", Filter.only([1])), at(10s))
+  gateway.hear_query(general_query(4, Timing { repeat_interval: each(100ms, 1m) }), at(10.5s))
+  for due in [11s, 12s, 13s] {
+    expect gateway.next_tick() == at(due)
+    expect gateway.tick(at(due)) == [Query { ..check_query(5, Filter.only([1])), timing }]
+  }
+
+  expect gateway.tick(at(200s)).is_empty()
+}
+
 test "a source is checked if it would outlast the check at all" {
   var gateway = forwarding(Filter.only([1]))
   expect gateway.hear_report(drops("news", Filter.only([1])), at(268s - 1us)) is not none

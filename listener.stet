@@ -109,6 +109,9 @@ pub fn Listener.hear_query(edit self, query: Query<Group, Source>, now: Monotoni
 
   claim identical(@filters, old @filters) and @keeps_promises(old self)
 
+  // A check may come from a gateway that has since lost the election.
+  claim @timing == if query.check is none { query.timing } else { old @timing }
+
   due = now + random_delay(query.response_time(), draw)
   match query.check {
     none => {

@@ -109,3 +109,12 @@ test "a listener adopts the querier's timing" {
   _ = listener.listen("news", Filter.everything(), at(0s))
   expect listener.next_tick() == at(3s)
 }
+
+test "a listener doesn't adopt the timing of a check" {
+  var listener = listening_to(Filter.only([1]))
+  check = check_query(5, Filter.only([each(1, 2)]))
+  listener.hear_query(Query { ..check, timing: Timing { repeat_interval: 1m } }, at(10s), draws / 2)
+  expect listener.timing == Timing {}
+  _ = listener.listen("sport", Filter.everything(), at(10s))
+  expect listener.next_tick() == at(11s)
+}
