@@ -217,7 +217,8 @@ pub fn Gateway.next_tick(self) -> MonotonicTime {
 pub fn Gateway.tick(edit self, now: MonotonicTime) -> List<Query<Group, Source>> {
   // A tick never changes what's forwarded from now on.
   claim every group: Group, source: Source {
-    max(@deadline(group, source), now) == max((old self).deadline(group, source), now)
+    was = (old self).deadline(group, source)
+    @deadline(group, source) <= was and if now < was { @deadline(group, source) == was }
   }
 
   claim every query in result { query.check is not none or @is_querier(now) }
@@ -275,9 +276,9 @@ fn sweep<Group: Key + Copy + Owned, Source: Key + Copy + Owned>(
   now: MonotonicTime,
 ) {
   claim every group: Group, source: Source {
-    after = interests.get(group)?.deadline(source) else now
-    before = (old interests).get(group)?.deadline(source) else now
-    max(after, now) == max(before, now)
+    after = interests.get(group)?.deadline(source) else MonotonicTime.distant_past()
+    before = (old interests).get(group)?.deadline(source) else MonotonicTime.distant_past()
+    after <= before and if now < before { after == before }
   }
 
   for _, edit interest in interests { interest.forget_ended(now) }

@@ -218,3 +218,11 @@ test "groups that have ended are freed, whether or not the gateway is the querie
   expect gateway.interests.keys() == ["sport"]
   expect gateway.filter("sport", at(400s)) == Filter.all_but([1])
 }
+
+test "freeing a source doesn't make its check look answered" {
+  var gateway = forwarding(Filter.everything())
+  _ = gateway.hear_report(drops("news", Filter.only([1])), at(10s))
+  gateway.hear(wants("news", Filter.only([2])), 200s)
+  expect gateway.tick(at(280s)) == [general_query(5), check_query(5, Filter.only([1]))]
+  expect gateway.deadline("news", 1) <= at(12s)
+}

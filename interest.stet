@@ -122,7 +122,13 @@ pub fn Interest.forget_ended(edit self, now: MonotonicTime) {
     max(@deadline(source), now) == max((old self).deadline(source), now)
   }
 
-  if @unlisted <= now { @listed.retain((_, deadline) => now < deadline) }
+  // Even a deadline that has passed mustn't move later, or its source would seem to have been
+  // renewed.
+  claim every source: Source { @deadline(source) <= (old self).deadline(source) }
+
+  if now < @unlisted { return }
+  @listed.retain((_, deadline) => now < deadline)
+  @unlisted = MonotonicTime.distant_past()
 }
 
 pub fn Interest.has_ended(self, now: MonotonicTime) -> Bool {
