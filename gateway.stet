@@ -130,6 +130,12 @@ pub fn Gateway.hear_report(
     @is_querier(now) and query.check is not none and query.timing == @timing
   }
 
+  claim every group: Group, source: Source {
+    is_renewed = group == report.group and report.wanted.has(source)
+    if (old self).has_no_answer(group, source) and not is_renewed { @has_no_answer(group, source) }
+  }
+
+  claim if result is some(query) { query.check is some(check) and not check.is_answered }
   claim @id == old @id and @timing == old @timing and @defers_until == old @defers_until
 
   if not report.wanted.is_empty() {
@@ -186,7 +192,7 @@ pub fn Gateway.hear_query(edit self, query: Query<Group, Source>, now: Monotonic
       }
   }
 
-  claim @id == old @id
+  claim @id == old @id and identical(@repeats, old @repeats)
   claim @timing == if query.check is none and query.from < @id { query.timing } else { old @timing }
 
   if query.from == @id { return }
@@ -219,6 +225,13 @@ pub fn Gateway.tick(edit self, now: MonotonicTime) -> List<Query<Group, Source>>
   claim every group: Group, source: Source {
     was = (old self).deadline(group, source)
     @deadline(group, source) <= was and if now < was { @deadline(group, source) == was }
+  }
+
+  claim every group: Group, source: Source {
+    if (old self).has_no_answer(group, source) {
+      @has_no_answer(group, source)
+        and every query in result { not says_answered(query, group, source) }
+    }
   }
 
   claim every query in result { query.check is not none or @is_querier(now) }
@@ -255,6 +268,15 @@ pub fn Gateway.tick(edit self, now: MonotonicTime) -> List<Query<Group, Source>>
 // Splits a check into the sources that nobody has answered for yet, and the rest.
 fn Gateway.repeated_checks(self, repeat: Repeat<Group, Source>) -> List<Query<Group, Source>> {
   claim every query in result { query.check is not none }
+  claim every query in result {
+    every group: Group, source: Source {
+      if says_answered(query, group, source) {
+        group == repeat.group
+          and repeat.sources.has(source)
+          and repeat.cutoff < @deadline(group, source)
+      }
+    }
+  }
 
   answered = match @interests.get(repeat.group) {
     some(interest) => interest.wanted_at(repeat.cutoff, repeat.sources)
@@ -283,4 +305,21 @@ fn sweep<Group: Key + Copy + Owned, Source: Key + Copy + Owned>(
 
   for _, edit interest in interests { interest.forget_ended(now) }
   interests.retain((_, interest) => not interest.has_ended(now))
+}
+
+// No check that has copies left has had an answer for this source.
+pub spec fn Gateway.has_no_answer(self, group: Group, source: Source) -> Bool {
+  every entry in @repeats.waiting() {
+    if entry.item.group == group and entry.item.sources.has(source) {
+      @deadline(group, source) <= entry.item.cutoff
+    }
+  }
+}
+
+pub spec fn says_answered<Group: Key + Copy + Owned, Source: Key + Copy + Owned>(
+  query: Query<Group, Source>,
+  group: Group,
+  source: Source,
+) -> Bool {
+  query.check is some(check) and check.is_answered and query.asks_about(group, source)
 }

@@ -1,7 +1,7 @@
 // The rules that take several calls, on both sides, to state. This file is only here for its
 // proofs, and the package's users can't import it.
 
-import ./gateway { Gateway }
+import ./gateway { Gateway, says_answered }
 import ./listener { Listener, asks_for }
 import ./message { Query, Report }
 import ./timing { Draw }
@@ -132,6 +132,53 @@ pub fn interest_ends_on_time(
       :tick => _ = gateway.tick(time)
     }
   }
+}
+
+// The last listener leaves, so no later report wants the source. Whatever else happens, and however
+// late the ticks are, the querier cuts it off within the check's timeout, and never tells the other
+// gateways that somebody has answered. Returns the queries that its ticks sent.
+pub fn last_departure_ends_the_feed(
+  edit gateway: Gateway<Int, Int>,
+  departure: Report<Int, Int>,
+  source: Int,
+  heard: MonotonicTime,
+  events: [(MonotonicTime, Event)],
+) -> List<Query<Int, Int>> {
+  spec group = departure.group
+  spec cutoff = heard + old gateway.timing.check_timeout()
+
+  require gateway.is_querier(heard)
+  require departure.dropped.has(source) and not departure.wanted.has(source)
+  proved require every entry in events {
+    not (entry.1 is :report(report)
+      and report.group == departure.group
+      and report.wanted.has(source))
+  }
+
+  claim not gateway.forwards(group, source, cutoff)
+
+  // An earlier check that really was answered may still have copies to send.
+  claim if (old gateway).has_no_answer(group, source) {
+    every query in result { not says_answered(query, group, source) }
+  }
+
+  var sent = List<Query<Int, Int>>()
+  _ = gateway.hear_report(departure, heard)
+  for (time, event) in events {
+    invariant gateway.deadline(group, source) <= cutoff
+    invariant if (old gateway).has_no_answer(group, source) {
+      gateway.has_no_answer(group, source)
+        and every query in sent { not says_answered(query, group, source) }
+    }
+
+    match event {
+      :report(other) => _ = gateway.hear_report(other, time)
+      :query(query) => gateway.hear_query(query, time)
+      :tick => sent.append(gateway.tick(time))
+    }
+  }
+
+  sent
 }
 
 // A caller that copies a group's filter, and sleeps until its next expiry, never has a stale copy.

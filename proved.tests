@@ -44,3 +44,13 @@ test "interest outlasts a tick, and its filter holds until it ends" {
   expect gateway.deadline(7, 1) == at(270s)
   expect filter_holds_until_it_expires(gateway, 7, 1, at(200s), at(269s))
 }
+
+test "the last departure ends the feed, though the next tick is very late" {
+  var gateway = Gateway<Int, Int>.new(1, at(0s))
+  _ = gateway.hear_report(joining(), at(0s))
+  departure = Report { group: 7, wanted: Filter<Int>.nothing(), dropped: Filter.only([1]) }
+  other = Report { group: 7, wanted: Filter.only([2]), dropped: Filter<Int>.nothing() }
+  events = [(at(200s), Event.report(other)), (at(280s), Event.tick)]
+  sent = last_departure_ends_the_feed(edit gateway, departure, 1, at(10s), events)
+  expect sent.filter_map(query => query.check?.is_answered) == [false]
+}
