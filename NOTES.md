@@ -2,7 +2,9 @@
 
 ## Open questions about the spec
 - **Is this meant to speak IGMPv3 or MLDv2 on the wire?** The spec describes their method, but names no protocol or format. So messages are plain values, groups and sources are of the caller's types, and only the default times are borrowed from those protocols.
-- **How soon is a report "delivered"?** A gateway can't wait for ever before it cuts a feed. Rules 1 and 2 take it to mean that the channel keeps messages in order, and that a round trip takes no more than half of the repeat interval and half of the response time (0.5 s by default).
+- **How soon is a report "delivered"?** A gateway can't wait for ever before it cuts a feed. Rules 1 and 2 take it to mean either of these:
+  - Every message reaches everyone in under a quarter of the repeat interval and a sixth of the response time (250 ms by default). They may arrive in any order.
+  - Everyone hears all messages in the same order, whoever sent them, and a round trip takes no more than half of the repeat interval and half of the response time (0.5 s by default). It isn't enough that each sender's own stay in order.
 
 ## Rules that must always hold
 1. With reports delivered, one listener's departure never cuts off a source that another still wants.
@@ -20,5 +22,5 @@
 - Every gateway keeps filters and answers `forwards`, whether or not it's the querier. Choosing which one carries a feed is up to the caller.
 - Only general queries count in the election. A gateway that loses it still finishes the checks that it began.
 - A gateway adopts the timing of one that it defers to, and keeps it after a takeover. A listener adopts that of any general query. Deadlines that are already set stay as they are, so give all gateways the same timing, or a feed may pause as one hands over to another.
-- A listener answers all waiting checks together, at the soonest of their delays, and says nothing if it wants none of their sources. It never stays quiet because another has answered.
+- A listener answers a check between a quarter and a half of its repeat interval after hearing it, so that the answer can't reach a gateway before the check does. Checks share an answer if its time suits them all. It names those of their sources that are wanted when it's sent, and if there are none, nothing is sent. A listener never stays quiet because another has answered.
 - A late tick sends each thing that's due once, and counts the next interval from then. It never makes a feed last longer.

@@ -13,10 +13,11 @@ pub type Listener<Group: Key + Copy + Owned, Source: Key + Copy + Owned> {
   repeats: Agenda<Repeat<Group, Source>>,
   // When to answer a general query. This is the distant future if none is waiting.
   general_answer_due: MonotonicTime,
-  // The wanted sources that checks have asked about. They're all answered for together, at the
-  // soonest of the times that were drawn.
+  // The sources that the latest checks have asked about, which are all answered for together.
   checked: Map<Group, Filter<Source>>,
   check_answer_due: MonotonicTime,
+  // The same for earlier checks, whose answers are due at a time that wouldn't do for the latest.
+  checked_earlier: Agenda<Map<Group, Filter<Source>>>,
 }
 
 // The copies of a change that are still to be sent. It holds which sources changed but not which
@@ -37,6 +38,7 @@ pub fn Listener.new(timing: Timing = Timing {}) -> Listener<Group, Source> {
     general_answer_due: MonotonicTime.distant_future(),
     checked: Map(),
     check_answer_due: MonotonicTime.distant_future(),
+    checked_earlier: Agenda.new(),
   }
 }
 
@@ -102,8 +104,12 @@ pub fn Listener.leave(edit self, group: Group, now: MonotonicTime) -> Report<Gro
 // that the listeners don't all answer at once.
 pub fn Listener.hear_query(edit self, query: Query<Group, Source>, now: MonotonicTime, draw: Draw) {
   claim every group: Group, source: Source {
-    if query.asks_about(group, source) and @wants(group, source) {
-      @will_answer(group, source, now + query.response_time())
+    if query.asks_about(group, source) { @will_answer(group, source, now + query.response_time()) }
+  }
+
+  claim every group: Group, source: Source {
+    if query.check is not none and query.asks_about(group, source) {
+      @will_answer_check(group, source, now + query.hold_time(), now + query.response_time())
     }
   }
 
@@ -112,18 +118,26 @@ pub fn Listener.hear_query(edit self, query: Query<Group, Source>, now: Monotoni
   // A check may come from a gateway that has since lost the election.
   claim @timing == if query.check is none { query.timing } else { old @timing }
 
-  due = now + random_delay(query.response_time(), draw)
+  (earliest, latest) = (now + query.hold_time(), now + query.response_time())
+  due = earliest + random_delay(latest - earliest, draw)
   match query.check {
     none => {
       @timing = query.timing
       @general_answer_due = min(@general_answer_due, due)
     }
     some(check) => {
-      wanted = @wanted_among(check.group, check.sources)
-      if wanted.is_empty() { return }
+      if not (earliest <= @check_answer_due <= latest) {
+        if not @checked.is_empty() {
+          @checked_earlier.add(@check_answer_due, replace(edit @checked, Map()))
+        }
+
+        @check_answer_due = due
+      }
+
+      // Sources that aren't wanted are noted too. The listener may join one in the next moment, and
+      // its report could overtake the check.
       earlier = @checked.swap_remove(check.group) else Filter.nothing()
-      @checked[check.group] = earlier.union(wanted)
-      @check_answer_due = min(@check_answer_due, due)
+      @checked[check.group] = earlier.union(check.sources)
     }
   }
 }
@@ -135,7 +149,8 @@ pub fn Listener.next_tick(self) -> MonotonicTime {
     if @will_answer(group, source, time) { result <= time }
   }
 
-  min(@repeats.next_due(), min(@general_answer_due, @check_answer_due))
+  next_check_answer = min(@check_answer_due, @checked_earlier.next_due())
+  min(@repeats.next_due(), min(@general_answer_due, next_check_answer))
 }
 
 // Returns the reports that are due, for the caller to send. It does no harm to call it early.
@@ -147,6 +162,14 @@ pub fn Listener.tick(edit self, now: MonotonicTime) -> List<Report<Group, Source
   claim every group: Group, source: Source, time: MonotonicTime {
     if (old self).will_answer(group, source, time) and @wants(group, source) {
       asks_for(result, group, source) or (now < time and @will_answer(group, source, time))
+    }
+  }
+
+  // A check's answer is still owed after a tick that's too early, whatever else that tick sends.
+  claim every group: Group, source: Source, earliest: MonotonicTime, latest: MonotonicTime {
+    if (old self).will_answer_check(group, source, earliest, latest) {
+      (now < latest and @will_answer_check(group, source, earliest, latest))
+        or (earliest <= now and if @wants(group, source) { asks_for(result, group, source) })
     }
   }
 
@@ -165,27 +188,54 @@ pub fn Listener.tick(edit self, now: MonotonicTime) -> List<Report<Group, Source
 }
 
 fn Listener.take_answers(edit self, now: MonotonicTime) -> List<Report<Group, Source>> {
-  var answers = List<Report<Group, Source>>()
-  if now >= @general_answer_due {
-    // This covers whatever the checks asked too.
-    for group, wanted in @filters {
-      answers.push(Report { group, wanted, dropped: Filter.nothing() })
-    }
+  due = @take_due_checks(now)
+  if now < @general_answer_due { return @answer_checks(due) }
 
-    @general_answer_due = MonotonicTime.distant_future()
-  } else if now >= @check_answer_due {
-    for group, sources in @checked {
+  // This covers the checks that are due too.
+  @general_answer_due = MonotonicTime.distant_future()
+  var answers = List<Report<Group, Source>>()
+  for group, wanted in @filters {
+    answers.push(Report { group, wanted, dropped: Filter.nothing() })
+  }
+
+  answers
+}
+
+fn Listener.take_due_checks(edit self, now: MonotonicTime) -> List<Map<Group, Filter<Source>>> {
+  claim every group: Group, source: Source, earliest: MonotonicTime, latest: MonotonicTime {
+    if (old self).will_answer_check(group, source, earliest, latest) {
+      (now < latest and @will_answer_check(group, source, earliest, latest))
+        or (earliest <= now and any checked in result { names(checked, group, source) })
+    }
+  }
+
+  var due = @checked_earlier.take_due(now)
+  if now >= @check_answer_due {
+    due.push(replace(edit @checked, Map()))
+    @check_answer_due = MonotonicTime.distant_future()
+  }
+
+  due
+}
+
+fn Listener.answer_checks(self, due: [Map<Group, Filter<Source>>]) -> List<Report<Group, Source>> {
+  claim every report in result { @is_truthful(report) }
+  claim every group: Group, source: Source {
+    if @wants(group, source) and any checked in due { names(checked, group, source) } {
+      asks_for(result, group, source)
+    }
+  }
+
+  var answers = List<Report<Group, Source>>()
+  for checked in due {
+    for group, sources in checked {
       wanted = @wanted_among(group, sources)
       if not wanted.is_empty() {
         answers.push(Report { group, wanted, dropped: Filter.nothing() })
       }
     }
-  } else {
-    return answers
   }
 
-  @checked = Map()
-  @check_answer_due = MonotonicTime.distant_future()
   answers
 }
 
@@ -216,17 +266,42 @@ pub spec fn Listener.is_truthful(self, report: Report<Group, Source>) -> Bool {
   }
 }
 
-// The listener owes an answer for this source, by this time at the latest.
+// If the listener wants this source, it owes an answer for it, by this time at the latest.
 pub spec fn Listener.will_answer(self, group: Group, source: Source, time: MonotonicTime) -> Bool {
   @general_answer_due <= time
-    or (@check_answer_due <= time and @checked.get(group) is some(sources) and sources.has(source))
+    or @will_answer_check(group, source, MonotonicTime.distant_past(), time)
 }
 
-// No answer that was owed has been forgotten or put off.
+// It has been asked about this source in a check, and its answer is due between these times.
+pub spec fn Listener.will_answer_check(
+  self,
+  group: Group,
+  source: Source,
+  earliest: MonotonicTime,
+  latest: MonotonicTime,
+) -> Bool {
+  (earliest <= @check_answer_due <= latest and names(@checked, group, source))
+    or any entry in @checked_earlier.waiting() {
+      earliest <= entry.due <= latest and names(entry.item, group, source)
+    }
+}
+
+spec fn names<Group: Key + Copy + Owned, Source: Key + Copy + Owned>(
+  checked: Map<Group, Filter<Source>>,
+  group: Group,
+  source: Source,
+) -> Bool {
+  checked.get(group) is some(sources) and sources.has(source)
+}
+
+// No answer that was owed has been forgotten or put off, and no check's has been brought forward.
 pub spec fn Listener.keeps_promises(self, before: Listener<Group, Source>) -> Bool {
-  every group: Group, source: Source, time: MonotonicTime {
-    if before.will_answer(group, source, time) { @will_answer(group, source, time) }
-  }
+  @general_answer_due <= before.general_answer_due
+    and every group: Group, source: Source, earliest: MonotonicTime, latest: MonotonicTime {
+      if before.will_answer_check(group, source, earliest, latest) {
+        @will_answer_check(group, source, earliest, latest)
+      }
+    }
 }
 
 pub spec fn asks_for<Group: Key + Copy + Owned, Source: Key + Copy + Owned>(

@@ -69,31 +69,65 @@ test "a general query is answered once, for every group, after the delay that wa
 test "a check is answered for just the sources that are asked about and wanted" {
   var listener = listening_to(Filter.all_but([1]))
   listener.hear_query(check_query(5, Filter.only([1, 2]), each(false, true)), at(10s), draws / 2)
-  expect listener.next_tick() == at(10.25s)
-  expect listener.tick(at(10.25s)) == [wants("news", Filter.only([2]))]
+  expect listener.next_tick() == at(10.375s)
+  expect listener.tick(at(10.375s)) == [wants("news", Filter.only([2]))]
   expect listener.next_tick() == MonotonicTime.distant_future()
 }
 
-test "a check on sources that aren't wanted is ignored" {
+test "a check is answered in the second quarter of its own repeat interval" {
+  var listener = listening_to(Filter.only([1]))
+  (draw, due) = each((0, 11s), (draws - 1, 12s - 1us))
+  check = Query { ..check_query(5, Filter.only([1])), timing: Timing { repeat_interval: 4s } }
+  listener.hear_query(check, at(10s), draw)
+  expect listener.next_tick() == at(due) and listener.tick(at(due - 1us)).is_empty()
+  expect listener.tick(at(due)) == [wants("news", Filter.only([1]))]
+}
+
+test "a check on sources that aren't wanted gets no answer" {
   var listener = each(new_listener(), listening_to(Filter.only([2])))
   listener.hear_query(check_query(5, Filter.only([1])), at(10s), 0)
+  expect listener.tick(listener.next_tick()).is_empty()
   expect listener.next_tick() == MonotonicTime.distant_future()
 }
 
-test "checks that overlap get one answer, at the sooner time" {
+test "checks that overlap get one answer, if its time suits both" {
   var listener = listening_to(Filter.everything())
-  (first, second) = each((draws / 2, draws - 1), (draws - 1, draws / 2))
-  listener.hear_query(check_query(5, Filter.only([1])), at(10s), first)
-  listener.hear_query(check_query(5, Filter.only([2])), at(10s), second)
-  expect listener.tick(at(10.25s)) == [wants("news", Filter.only([1, 2]))]
+  listener.hear_query(check_query(5, Filter.only([1])), at(10s), draws / 2)
+  listener.hear_query(check_query(5, Filter.only([2])), at(each(10s, 10.125s)), each(0, draws - 1))
+  expect listener.next_tick() == at(10.375s)
+  expect listener.tick(at(10.375s)) == [wants("news", Filter.only([1, 2]))]
+  expect listener.next_tick() == MonotonicTime.distant_future()
+}
+
+test "a check gets an answer of its own, if the one that's planned is too soon or too late" {
+  var listener = listening_to(Filter.everything())
+  slow = Query { ..check_query(5, Filter.only([3])), timing: Timing { repeat_interval: 4s } }
+  listener.hear_query(slow, at(10s), 0)
+  listener.hear_query(check_query(5, Filter.only([1])), at(10s), 0)
+  listener.hear_query(check_query(5, Filter.only([2])), at(10s + 1us), 0)
+  for (due, source) in [(10.25s, 1), (10.25s + 1us, 2), (11s, 3)] {
+    expect listener.next_tick() == at(due)
+    expect listener.tick(at(due)) == [wants("news", Filter.only([source]))]
+  }
+
+  expect listener.next_tick() == MonotonicTime.distant_future()
 }
 
 test "a check doesn't wait for a general answer, or hurry it" {
   var listener = listening_to(Filter.everything())
   listener.hear_query(general_query(5), at(10s), draws / 2)
   listener.hear_query(check_query(5, Filter.only([1])), at(10s), 0)
-  expect listener.tick(at(10s)) == [wants("news", Filter.only([1]))]
+  expect listener.tick(at(10.25s)) == [wants("news", Filter.only([1]))]
   expect listener.next_tick() == at(15s)
+}
+
+test "a general answer stands in for the checks that are due, and no others" {
+  var listener = listening_to(Filter.everything())
+  listener.hear_query(check_query(5, Filter.only([1])), at(10s), 0)
+  listener.hear_query(check_query(5, Filter.only([2])), at(10.25s), 0)
+  listener.hear_query(general_query(5), at(10.25s), 0)
+  expect listener.tick(at(10.25s)) == [wants("news", Filter.everything())]
+  expect listener.tick(at(10.5s)) == [wants("news", Filter.only([2]))]
 }
 
 test "a listener that leaves before its answer is due doesn't answer" {

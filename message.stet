@@ -35,6 +35,11 @@ pub fn Query.asks_about(self, group: Group, source: Source) -> Bool {
   check.group == group and check.sources.has(source)
 }
 
+// The least that a listener has to wait before it answers.
+pub fn Query.hold_time(self) -> Duration {
+  if @check is none { 0s } else { @timing.overtaking_limit() }
+}
+
 // The longest that a listener may wait before it answers.
 pub fn Query.response_time(self) -> Duration {
   if @check is none { @timing.response_time } else { @timing.check_response_time() }

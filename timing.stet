@@ -73,9 +73,13 @@ pub fn Timing.takeover_timeout(self) -> Duration {
 // How long a source is still forwarded after a departure, if nobody answers the check.
 pub fn Timing.check_timeout(self) -> Duration { @repeat_interval * @robustness }
 
-// Listeners spread their answers to a check over this long. The other half of the interval is for
+// Listeners answer a check within this long. The other half of the interval is for
 // the round trip, so that an answer to the last copy still comes in time.
 pub fn Timing.check_response_time(self) -> Duration { @repeat_interval / 2 }
+
+// One message may overtake another by less than this. So a listener waits this long before it
+// answers a check, or a gateway could hear the answer first, and then count down in vain.
+pub fn Timing.overtaking_limit(self) -> Duration { @repeat_interval / 4 }
 
 // The time between a new gateway's first few general queries.
 pub fn Timing.startup_interval(self) -> Duration { max(@query_interval / 4, @response_time) }

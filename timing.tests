@@ -4,6 +4,7 @@ test "the default timeouts" {
   expect timing.takeover_timeout() == 255s
   expect timing.check_timeout() == 2s
   expect timing.check_response_time() == 500ms
+  expect timing.overtaking_limit() == 250ms
   expect timing.startup_interval() == 31.25s
 }
 
@@ -13,6 +14,7 @@ test "the timeouts follow the settings" {
   expect timing.takeover_timeout() == 32s
   expect timing.check_timeout() == 300ms
   expect timing.check_response_time() == 50ms
+  expect timing.overtaking_limit() == 25ms
   expect timing.startup_interval() == 4s
 }
 

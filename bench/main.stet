@@ -37,7 +37,7 @@ fn many_groups(now: MonotonicTime) {
     () => for group in 0..count {
       report = leaver.leave(group, now) else panic("it had joined")
       stayer.hear_query(gateway.hear_report(report, now) else panic("it was forwarded"), now, 0)
-      for answer in stayer.tick(now) { _ = gateway.hear_report(answer, now) }
+      for answer in stayer.tick(now + 500ms) { _ = gateway.hear_report(answer, now) }
     },
   )
 
@@ -67,7 +67,7 @@ fn many_sources(now: MonotonicTime) {
 
   timed(
     "answer for a source",
-    () => for answer in stayer.tick(now) { _ = gateway.hear_report(answer, now) },
+    () => for answer in stayer.tick(now + 500ms) { _ = gateway.hear_report(answer, now) },
   )
   if not gateway.forwards(0, count - 1, now + 2s) { panic("a feed was lost") }
 

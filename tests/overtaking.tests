@@ -1,0 +1,83 @@
+// Each sender's messages arrive in order here, but one sender's can overtake another's. The
+// robustness is 1, so no spare copy can hide what goes wrong.
+
+import listening { Filter, Gateway, Listener, Query, Timing, draws }
+
+const timing = Timing { robustness: 1 }
+const group = 7
+const source = 1
+
+fn at(elapsed: Duration) -> MonotonicTime { MonotonicTime.distant_past() + 1000h + elapsed }
+
+type Pair { querier: Gateway<Int, Int>, second: Gateway<Int, Int> }
+
+// Both gateways have been forwarding the source since the start.
+fn forwarding_pair() -> Pair {
+  var querier = Gateway<Int, Int>.new(1, at(0s), timing)
+  var second = Gateway<Int, Int>.new(2, at(0s), timing)
+  for query in querier.tick(at(0s)) { second.hear_query(query, at(0s)) }
+
+  var listener = Listener<Int, Int>.new(timing)
+  report = listener.listen(group, Filter.only([source]), at(0s)) else panic("it's a change")
+  _ = querier.hear_report(report, at(0s))
+  _ = second.hear_report(report, at(0s))
+  Pair { querier, second }
+}
+
+// The querier hears a departure, and sends this check.
+fn Pair.start_check(edit self, now: MonotonicTime) -> Query<Int, Int> {
+  var leaver = wanting_the_source()
+  departure = leaver.leave(group, now) else panic("it had joined")
+  _ = @second.hear_report(departure, now)
+  @querier.hear_report(departure, now) else panic("it was forwarded")
+}
+
+fn wanting_the_source() -> Listener<Int, Int> {
+  var listener = Listener<Int, Int>.new(timing)
+  _ = listener.listen(group, Filter.only([source]), at(0s))
+  listener
+}
+
+// Ticks the listener whenever it asks. Its reports take 1 ms to reach the gateway.
+fn run(edit listener: Listener<Int, Int>, edit gateway: Gateway<Int, Int>, until: Duration) {
+  while listener.next_tick() + 1ms <= at(until) {
+    now = listener.next_tick()
+    for report in listener.tick(now) { _ = gateway.hear_report(report, now + 1ms) }
+  }
+}
+
+test "a gateway that's slow to hear a check doesn't cut off the listener that stays" {
+  var pair = forwarding_pair(), stayer = wanting_the_source()
+  check = pair.start_check(at(10s))
+  stayer.hear_query(check, at(10.001s), each(0, draws / 4, draws - 1))
+  run(edit stayer, edit pair.second, 10.2s)
+  pair.second.hear_query(check, at(10.2s))
+  run(edit stayer, edit pair.second, 11s)
+  expect pair.second.forwards(group, source, at(100s))
+}
+
+test "nor does it cut off one that joins while the check is on its way" {
+  var pair = forwarding_pair(), joiner = Listener<Int, Int>.new(timing)
+  check = pair.start_check(at(10s))
+  joiner.hear_query(check, at(10.001s), each(0, draws - 1))
+  report = joiner.listen(group, Filter.only([source]), at(10.1s)) else panic("it's a change")
+  _ = pair.second.hear_report(report, at(10.101s))
+  pair.second.hear_query(check, at(10.2s))
+  run(edit joiner, edit pair.second, 11s)
+  expect pair.second.forwards(group, source, at(100s))
+}
+
+test "an answer that was planned for one check doesn't overtake the next" {
+  var pair = forwarding_pair(), stayer = wanting_the_source()
+  first = pair.start_check(at(10s))
+  pair.second.hear_query(first, at(10s))
+  stayer.hear_query(first, at(10s), draws / 2)
+  stayer.hear_query(Query { ..first, check: none }, at(10s), each(draws / 30, draws - 1))
+
+  // Another departure is checked just before either answer is due.
+  stayer.hear_query(first, at(10.3s), draws - 1)
+  run(edit stayer, edit pair.second, 10.5s)
+  pair.second.hear_query(first, at(10.5s))
+  run(edit stayer, edit pair.second, 11s)
+  expect pair.second.forwards(group, source, at(100s))
+}
