@@ -159,14 +159,28 @@ fn Gateway.start_check(
   // A source that will end by then anyway is left out, so a repeated departure starts nothing new.
   sources = interest.wanted_at(cutoff, dropped)
   if sources.is_empty() { return none }
-  interest.shorten(sources, cutoff)
 
-  if @timing.robustness > 1 {
-    repeat = Repeat { group, sources, timing: @timing, cutoff, copies_left: @timing.robustness - 1 }
+  copies_left = copies_after_first(interest, sources, @timing, now)
+  interest.shorten(sources, cutoff)
+  if copies_left > 0 {
+    repeat = Repeat { group, sources, timing: @timing, cutoff, copies_left }
     @repeats.add(now + @timing.repeat_interval, repeat)
   }
 
   Query { from: @id, timing: @timing, check: Check { group, sources, is_answered: false } }
+}
+
+// A report that has only just renewed a source may reach another gateway after the check, and undo
+// it there. So that check gets a second copy, even if the robustness allows for no losses.
+fn copies_after_first<Source: Key + Copy + Owned>(
+  interest: Interest<Source>,
+  sources: Filter<Source>,
+  timing: Timing,
+  now: MonotonicTime,
+) -> Int {
+  if timing.robustness > 1 { return timing.robustness - 1 }
+  settled = now - timing.overtaking_limit() + timing.interest_timeout()
+  if interest.wanted_at(settled, sources).is_empty() { 0 } else { 1 }
 }
 
 // Takes in another gateway's query. The gateway's own, if the channel echoes them, are ignored.

@@ -134,6 +134,16 @@ test "a check is sent as many times as the robustness says" {
   }
 }
 
+test "a check that could overtake a report is sent twice, even with a robustness of 1" {
+  var gateway = forwarding(Filter.only([1]), Timing { robustness: 1 })
+  (dropped, copies) = each((250ms - 1us, 1), (250ms, 0))
+  gateway.hear(wants("news", Filter.only([2])), dropped)
+  check = gateway.hear_report(drops("news", Filter.only([1])), at(dropped)) else panic("no check")
+  expect gateway.deadline("news", 1) == at(dropped + 1s)
+  expect gateway.tick(at(dropped + 1s)) == List.filled(copies, check)
+  expect gateway.tick(at(10s)).is_empty()
+}
+
 test "an answer keeps a source, and the check's next copy says so" {
   var gateway = forwarding(Filter.everything())
   _ = gateway.hear_report(drops("news", Filter.everything()), at(10s))

@@ -11,6 +11,8 @@ pub type Listener<Group: Key + Copy + Owned, Source: Key + Copy + Owned> {
   pub readonly timing: Timing,
   filters: Map<Group, Filter<Source>>,
   repeats: Agenda<Repeat<Group, Source>>,
+  // When it first changed what it wants. It may have missed the checks from before that.
+  first_change: MonotonicTime,
   // When to answer a general query. This is the distant future if none is waiting.
   general_answer_due: MonotonicTime,
   // The sources that the latest checks have asked about, which are all answered for together.
@@ -35,6 +37,7 @@ pub fn Listener.new(timing: Timing = Timing {}) -> Listener<Group, Source> {
     timing,
     filters: Map(),
     repeats: Agenda.new(),
+    first_change: MonotonicTime.distant_future(),
     general_answer_due: MonotonicTime.distant_future(),
     checked: Map(),
     check_answer_due: MonotonicTime.distant_future(),
@@ -88,9 +91,14 @@ pub fn Listener.listen(
   if wanted.is_empty() and dropped.is_empty() { return none }
 
   if filter.is_empty() { @filters.swap_remove(group) } else { @filters[group] = filter }
+  @first_change = min(@first_change, now)
   if @timing.robustness > 1 {
     repeat = Repeat { group, changed: wanted.union(dropped), copies_left: @timing.robustness - 1 }
     @repeats.add(now + @timing.repeat_interval, repeat)
+  } else if now < @first_change + @timing.overtaking_limit() and not wanted.is_empty() {
+    // This report could overtake a check that came before the listener was there to hear it.
+    repeat = Repeat { group, changed: wanted, copies_left: 1 }
+    @repeats.add(now + @timing.overtaking_limit(), repeat)
   }
 
   Report { group, wanted, dropped }

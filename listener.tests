@@ -28,6 +28,9 @@ test "nothing is reported when nothing changes" {
 test "a change is sent as many times as the robustness says" {
   robustness = each(1..=4)
   var listener = new_listener(Timing { robustness })
+  _ = listener.listen("sport", Filter.everything(), at(-10s))
+  while listener.next_tick() < at(0s) { _ = listener.tick(listener.next_tick()) }
+
   _ = listener.listen("news", Filter.everything(), at(0s))
   for second in 1..robustness {
     expect listener.next_tick() == at(second * 1s)
@@ -35,6 +38,17 @@ test "a change is sent as many times as the robustness says" {
     expect listener.tick(at(second * 1s)) == [wants("news", Filter.everything())]
   }
 
+  expect listener.next_tick() == MonotonicTime.distant_future()
+}
+
+test "a listener's very first joins are sent twice, even with a robustness of 1" {
+  var listener = new_listener(Timing { robustness: 1 })
+  _ = listener.listen("news", Filter.only([1]), at(0s))
+  _ = listener.listen("sport", Filter.only([2]), at(250ms - 1us))
+  _ = listener.listen("weather", Filter.only([3]), at(250ms))
+  expect listener.next_tick() == at(250ms)
+  expect listener.tick(at(250ms)) == [wants("news", Filter.only([1]))]
+  expect listener.tick(at(500ms - 1us)) == [wants("sport", Filter.only([2]))]
   expect listener.next_tick() == MonotonicTime.distant_future()
 }
 

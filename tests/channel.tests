@@ -8,21 +8,29 @@ const gateway_count = 3
 const listener_count = 3
 const group_count = 2
 
+// The gateways are the first nodes on the channel, and the listeners are the rest.
+const node_count = gateway_count + listener_count
+
 // No list names the last source, so it stands for all the others.
 const source_count = 4
 
 const long_ago = MonotonicTime.distant_past()
 
 type Message = report(Report<Int, Int>) | query(Query<Int, Int>)
-data InFlight { arrives: MonotonicTime, message: Message }
+data InFlight { arrives: MonotonicTime, to: Int, message: Message }
 data Running { gateway: Gateway<Int, Int>, started: MonotonicTime }
 
 type Channel {
   timing: Timing,
-  latency: Duration,
+  links: Links,
   rng: random.Rng,
   now: MonotonicTime = long_ago + 1000h,
-  in_flight: Deque<InFlight> = Deque(),
+  // The latency of each (sender, receiver), if the links are uneven.
+  latencies: Map<(Int, Int), Duration> = Map(),
+  // When the latest message of each (sender, receiver) arrives.
+  last_arrivals: Map<(Int, Int), MonotonicTime> = Map(),
+  // In order of arrival.
+  in_flight: List<InFlight> = [],
   gateways: List<Running?> = [],
   listeners: List<Listener<Int, Int>> = [],
   // Since when each (listener, group, source) has been wanted without a break.
@@ -35,18 +43,24 @@ type Channel {
 }
 
 type Robustness = Int where 1 <= it <= 3
-type Latency = none_at_all | short | longest_allowed
-data Setup { seed: u32, robustness: Robustness, latency: Latency }
+
+// On the first four, everyone hears a message at the same time. On the others, one sender's message
+// can overtake another's, and on the last it can overtake the same sender's.
+table Links       | longest: Duration {
+  instant         | 0s
+  short           | 1ms
+  longest_allowed | 250ms
+  slow_queries    | 450ms
+  uneven          | 250ms - 1us
+  jittery         | 250ms - 1us
+  shuffled        | 250ms - 1us
+}
+
+data Setup { seed: u32, robustness: Robustness, links: Links }
 
 fn Channel.new(setup: Setup) -> Channel {
   timing = Timing { robustness: setup.robustness, query_interval: 20s, response_time: 2s }
-  latency = match setup.latency {
-    :none_at_all => 0s
-    :short => 1ms
-    :longest_allowed => 250ms
-  }
-
-  var channel = Channel { timing, latency, rng: random.new(setup.seed) }
+  var channel = Channel { timing, links: setup.links, rng: random.new(setup.seed) }
   channel.listeners = List.filled(listener_count, Listener.new(timing))
   channel.gateways = List.filled(gateway_count, none)
   for id in 0..gateway_count { channel.start_gateway(id) }
@@ -58,8 +72,30 @@ fn Channel.start_gateway(edit self, id: Int) {
   @gateways[id] = Running { gateway: Gateway.new(u64(id), @now, @timing), started: @now }
 }
 
-fn Channel.send(edit self, take message: Message) {
-  @in_flight.push_back(InFlight { arrives: @now + @latency, message })
+// Races are won and lost at the ends of the range, so those are drawn most.
+fn Channel.up_to(edit self, limit: Duration) -> Duration {
+  [0s, limit, @rng.below(limit.micros() + 1) * 1us][@rng.below(3)]
+}
+
+fn Channel.arrival(edit self, from: Int, to: Int, message: Message) -> MonotonicTime {
+  drawn = @up_to(@links.longest)
+  match @links {
+    :instant | :short | :longest_allowed => @now + @links.longest
+    :slow_queries => @now + if message is :query(_) { @links.longest } else { 50ms }
+    :uneven => @now + @latencies.get_or_insert((from, to), drawn)
+    :jittery => max(@now + drawn, @last_arrivals.get((from, to)) else long_ago)
+    :shuffled => @now + drawn
+  }
+}
+
+fn Channel.send(edit self, from: Int, message: Message) {
+  for to in 0..node_count {
+    if to >= gateway_count and message is :report(_) { continue }
+    arrives = @arrival(from, to, message)
+    @last_arrivals[(from, to)] = arrives
+    position = @in_flight.partition_point(other => other.arrives <= arrives)
+    @in_flight.insert(position, InFlight { arrives, to, message })
+  }
 }
 
 // Loses as many deliveries in each timeout as the robustness is meant to cover.
@@ -71,22 +107,21 @@ fn Channel.is_lost(edit self) -> Bool {
   true
 }
 
-fn Channel.deliver(edit self, message: Message) {
-  for id in 0..gateway_count {
-    if @is_lost() { continue }
-    edit running = @gateways[id] else continue
-    match message {
-      :query(query) => running.gateway.hear_query(query, @now)
-      :report(report) => if running.gateway.hear_report(report, @now) is some(query) {
-        @send(:query(query))
-      }
-    }
+fn Channel.deliver(edit self, to: Int, message: Message) {
+  if @is_lost() { return }
+  if to >= gateway_count {
+    :query(query) = message else panic("listeners are only sent queries")
+    draw = [0, draws - 1, @rng.below(draws)][@rng.below(3)]
+    @listeners[to - gateway_count].hear_query(query, @now, draw)
+    return
   }
 
-  :query(query) = message else return
-  for index in 0..listener_count {
-    draw = [0, draws - 1, @rng.below(draws)][@rng.below(3)]
-    if not @is_lost() { @listeners[index].hear_query(query, @now, draw) }
+  edit running = @gateways[to] else return
+  match message {
+    :query(query) => running.gateway.hear_query(query, @now)
+    :report(report) => if running.gateway.hear_report(report, @now) is some(query) {
+      @send(to, :query(query))
+    }
   }
 }
 
@@ -109,15 +144,16 @@ fn Channel.wait(edit self, duration: Duration) {
     @now = next
     for id in 0..gateway_count {
       edit running = @gateways[id] else continue
-      for query in running.gateway.tick(@now) { @send(:query(query)) }
+      for query in running.gateway.tick(@now) { @send(id, :query(query)) }
     }
 
     for index in 0..listener_count {
-      for report in @listeners[index].tick(@now) { @send(:report(report)) }
+      for report in @listeners[index].tick(@now) { @send(gateway_count + index, :report(report)) }
     }
 
     while @in_flight.first() is some(first) and first.arrives <= @now {
-      @deliver((@in_flight.pop_front() else panic("it has a first")).message)
+      delivery = @in_flight.remove(0)
+      @deliver(delivery.to, delivery.message)
     }
 
     if @next_event() > @now { @expect_rules_hold(@now) }
@@ -129,13 +165,16 @@ fn Channel.wait(edit self, duration: Duration) {
 
 fn Channel.expect_rules_hold(self, time: MonotonicTime) {
   repeats = @timing.repeat_interval * (@timing.robustness - 1)
-  time_to_join = @latency + if @loses_messages { repeats } else { 0s }
+  time_to_join = @links.longest + if @loses_messages { repeats } else { 0s }
 
-  // A gateway can't learn of a crash, or be sure to learn of a departure that it lost.
-  time_to_cut = if @loses_messages or @last_crash > long_ago {
-    @latency + 20s * @timing.robustness + 4s
+  // A gateway can't learn of a crash, or be sure to learn of a departure that it lost, or that
+  // overtook the same listener's join. If a check overtakes a report, its next copy has to do.
+  time_to_cut = if @loses_messages or @last_crash > long_ago or @links is :shuffled {
+    @links.longest + 20s * @timing.robustness + 4s
+  } else if @links is :uneven | :jittery {
+    @links.longest * 2 + 1s + 1s * @timing.robustness
   } else {
-    @latency * 2 + 1s * @timing.robustness
+    @links.longest * 2 + 1s * @timing.robustness
   }
 
   for group in 0..group_count {
@@ -144,7 +183,7 @@ fn Channel.expect_rules_hold(self, time: MonotonicTime) {
       for slot in @gateways {
         running = slot else continue
         is_forwarded = running.gateway.forwards(group, source, time)
-        is_warm = time >= running.started + @timing.response_time + @latency * 2
+        is_warm = time >= running.started + @timing.response_time + @links.longest * 2
         if since is some(start) {
           if is_warm and time >= start + time_to_join { expect is_forwarded }
         } else if time >= (@given_up.get((group, source)) else long_ago) + time_to_cut {
@@ -171,7 +210,9 @@ fn Channel.change_a_filter(edit self) {
   named = @rng.sample([0, 1, 2], @rng.below(4))
   filter = if is_exclude { Filter.all_but(named) } else { Filter.only(named) }
   @note_wish(index, group, source => named.has(source) != is_exclude)
-  if @listeners[index].listen(group, filter, @now) is some(report) { @send(:report(report)) }
+  if @listeners[index].listen(group, filter, @now) is some(report) {
+    @send(gateway_count + index, :report(report))
+  }
 }
 
 fn Channel.crash_something(edit self) {

@@ -35,6 +35,7 @@ fn Pair.start_check(edit self, now: MonotonicTime) -> Query<Int, Int> {
 fn wanting_the_source() -> Listener<Int, Int> {
   var listener = Listener<Int, Int>.new(timing)
   _ = listener.listen(group, Filter.only([source]), at(0s))
+  _ = listener.tick(at(1s))
   listener
 }
 
@@ -59,7 +60,14 @@ test "a gateway that's slow to hear a check doesn't cut off the listener that st
 test "nor does it cut off one that joins while the check is on its way" {
   var pair = forwarding_pair(), joiner = Listener<Int, Int>.new(timing)
   check = pair.start_check(at(10s))
-  joiner.hear_query(check, at(10.001s), each(0, draws - 1))
+
+  // Either it has been running for a while, or it starts just too late to hear the check.
+  if each(true, false) {
+    _ = joiner.listen(group + 1, Filter.everything(), at(0s))
+    _ = joiner.tick(at(1s))
+    joiner.hear_query(check, at(10.001s), each(0, draws - 1))
+  }
+
   report = joiner.listen(group, Filter.only([source]), at(10.1s)) else panic("it's a change")
   _ = pair.second.hear_report(report, at(10.101s))
   pair.second.hear_query(check, at(10.2s))
@@ -80,4 +88,17 @@ test "an answer that was planned for one check doesn't overtake the next" {
   pair.second.hear_query(first, at(10.5s))
   run(edit stayer, edit pair.second, 11s)
   expect pair.second.forwards(group, source, at(100s))
+}
+
+test "a gateway that hears a check before the join that it follows still ends the feed" {
+  var pair = forwarding_pair(), visitor = Listener<Int, Int>.new(timing)
+  join = visitor.listen(group, Filter.only([source]), at(10s)) else panic("it's a change")
+  departure = visitor.leave(group, at(10.1s)) else panic("it had joined")
+  _ = pair.querier.hear_report(join, at(10s))
+  check = pair.querier.hear_report(departure, at(10.1s)) else panic("it was forwarded")
+  pair.second.hear_query(check, at(10.1s))
+  _ = pair.second.hear_report(join, at(10.2s))
+  _ = pair.second.hear_report(departure, at(10.3s))
+  for query in pair.querier.tick(at(11.1s)) { pair.second.hear_query(query, at(11.1s)) }
+  expect not pair.second.forwards(group, source, at(12.1s))
 }
