@@ -25,4 +25,5 @@
 - Only general queries count in the election. A gateway that loses it still finishes the checks that it began.
 - A gateway adopts the timing of one that it defers to, and keeps it after a takeover. A listener adopts that of any general query. Deadlines that are already set stay as they are, so give all gateways the same timing, or a feed may pause as one hands over to another.
 - A listener answers a check between a quarter and a half of its repeat interval after hearing it, so that the answer can't reach a gateway before the check does. Checks share an answer if its time suits them all. It names those of their sources that are wanted when it's sent, and if there are none, nothing is sent. A listener never stays quiet because another has answered.
-- A late tick sends each thing that's due once, and counts the next interval from then. It never makes a feed last longer.
+- A late tick sends each thing that's due once, and counts the next interval from then. It never makes a feed outlast its deadline. But its lateness counts as part of the round trip, and if copies are lost, so does that of the ticks that sent them.
+- The querier only checks sources that it's forwarding. If it has missed an answer that another gateway heard, that gateway may keep the feed until its timeout.

@@ -18,11 +18,15 @@ const long_ago = MonotonicTime.distant_past()
 
 type Message = report(Report<Int, Int>) | query(Query<Int, Int>)
 data InFlight { arrives: MonotonicTime, to: Int, message: Message }
-data Running { gateway: Gateway<Int, Int>, started: MonotonicTime }
+
+// From `warm`, the gateway has had time to learn what was wanted before it started.
+data Running { gateway: Gateway<Int, Int>, warm: MonotonicTime }
 
 type Channel {
   timing: Timing,
   links: Links,
+  // The longest that a message takes.
+  latency: Duration,
   rng: random.Rng,
   now: MonotonicTime = long_ago + 1000h,
   // The latency of each (sender, receiver), if the links are uneven.
@@ -37,6 +41,13 @@ type Channel {
   wanted_since: Map<(Int, Int, Int), MonotonicTime> = Map(),
   // When each (group, source) was last given up by anyone.
   given_up: Map<(Int, Int), MonotonicTime> = Map(),
+  // How late a tick may be, and how late each node's next one is.
+  lateness: Duration = 0s,
+  overslept: List<Duration> = List.filled(node_count, 0s),
+  // Until this time, ticks may be minutes late.
+  stalls_until: MonotonicTime = long_ago,
+  // Until this time, a source that's wanted needn't be forwarded.
+  unsettled_until: MonotonicTime = long_ago,
   loses_messages: Bool = false,
   losses: List<MonotonicTime> = [],
   last_crash: MonotonicTime = long_ago,
@@ -56,11 +67,22 @@ table Links       | longest: Duration {
   shuffled        | 250ms - 1us
 }
 
-data Setup { seed: u32, robustness: Robustness, links: Links }
+data Setup { seed: u32, robustness: Robustness, links: Links, has_late_ticks: Bool }
 
 fn Channel.new(setup: Setup) -> Channel {
   timing = Timing { robustness: setup.robustness, query_interval: 20s, response_time: 2s }
-  var channel = Channel { timing, links: setup.links, rng: random.new(setup.seed) }
+
+  // A late tick uses up time that's allowed for the round trip.
+  lateness = if setup.has_late_ticks { 100ms } else { 0s }
+  latency = max(setup.links.longest - lateness / 2, min(setup.links.longest, 1ms))
+  var channel = Channel {
+    timing,
+    links: setup.links,
+    latency,
+    lateness,
+    rng: random.new(setup.seed),
+  }
+
   channel.listeners = List.filled(listener_count, Listener.new(timing))
   channel.gateways = List.filled(gateway_count, none)
   for id in 0..gateway_count { channel.start_gateway(id) }
@@ -69,7 +91,9 @@ fn Channel.new(setup: Setup) -> Channel {
 }
 
 fn Channel.start_gateway(edit self, id: Int) {
-  @gateways[id] = Running { gateway: Gateway.new(u64(id), @now, @timing), started: @now }
+  warm = @now + @timing.response_time + @latency * 2 + @lateness
+  @gateways[id] = Running { gateway: Gateway.new(u64(id), @now, @timing), warm }
+  @tick(id)
 }
 
 // Races are won and lost at the ends of the range, so those are drawn most.
@@ -78,10 +102,10 @@ fn Channel.up_to(edit self, limit: Duration) -> Duration {
 }
 
 fn Channel.arrival(edit self, from: Int, to: Int, message: Message) -> MonotonicTime {
-  drawn = @up_to(@links.longest)
+  drawn = @up_to(@latency)
   match @links {
-    :instant | :short | :longest_allowed => @now + @links.longest
-    :slow_queries => @now + if message is :query(_) { @links.longest } else { 50ms }
+    :instant | :short | :longest_allowed => @now + @latency
+    :slow_queries => @now + if message is :query(_) { @latency } else { @latency - 400ms }
     :uneven => @now + @latencies.get_or_insert((from, to), drawn)
     :jittery => max(@now + drawn, @last_arrivals.get((from, to)) else long_ago)
     :shuffled => @now + drawn
@@ -125,13 +149,28 @@ fn Channel.deliver(edit self, to: Int, message: Message) {
   }
 }
 
-fn Channel.next_event(self) -> MonotonicTime {
-  var next = @in_flight.first()?.arrives else MonotonicTime.distant_future()
-  for listener in @listeners { next = min(next, listener.next_tick()) }
-  for slot in @gateways {
-    if slot is some(running) { next = min(next, running.gateway.next_tick()) }
+fn Channel.wake_time(self, node: Int) -> MonotonicTime {
+  asked = if node >= gateway_count {
+    @listeners[node - gateway_count].next_tick()
+  } else {
+    @gateways[node]?.gateway.next_tick() else MonotonicTime.distant_future()
   }
 
+  asked + @overslept[node]
+}
+
+fn Channel.tick(edit self, node: Int) {
+  @overslept[node] = @up_to(if @now < @stalls_until { 3m } else { @lateness })
+  if node >= gateway_count {
+    for report in @listeners[node - gateway_count].tick(@now) { @send(node, :report(report)) }
+  } else if edit @gateways[node] is some(running) {
+    for query in running.gateway.tick(@now) { @send(node, :query(query)) }
+  }
+}
+
+fn Channel.next_event(self) -> MonotonicTime {
+  var next = @in_flight.first()?.arrives else MonotonicTime.distant_future()
+  for node in 0..node_count { next = min(next, @wake_time(node)) }
   next
 }
 
@@ -142,13 +181,9 @@ fn Channel.wait(edit self, duration: Duration) {
     next = @next_event()
     if next > @now { @expect_rules_hold(next - 1us) }
     @now = next
-    for id in 0..gateway_count {
-      edit running = @gateways[id] else continue
-      for query in running.gateway.tick(@now) { @send(id, :query(query)) }
-    }
-
-    for index in 0..listener_count {
-      for report in @listeners[index].tick(@now) { @send(gateway_count + index, :report(report)) }
+    for node in 0..node_count {
+      // Some ticks are early.
+      if @wake_time(node) <= @now or @rng.chance(0.05) { @tick(node) }
     }
 
     while @in_flight.first() is some(first) and first.arrives <= @now {
@@ -163,30 +198,41 @@ fn Channel.wait(edit self, duration: Duration) {
   @expect_rules_hold(end)
 }
 
+// When a source has to be forwarded from, if it has been wanted since then.
+fn Channel.start_by(self, wanted: MonotonicTime) -> MonotonicTime {
+  repeats = (@timing.repeat_interval + @lateness) * (@timing.robustness - 1)
+  max(wanted + @latency + if @loses_messages { repeats } else { 0s }, @unsettled_until)
+}
+
+// When a source has to have ended, if its last listener gave it up then.
+fn Channel.end_by(self, given_up: MonotonicTime) -> MonotonicTime {
+  timeout = @latency + 20s * @timing.robustness + 4s
+
+  // A gateway can't be sure to learn of a departure that it lost, or that overtook the same
+  // listener's join.
+  if @loses_messages or @links is :shuffled { return given_up + timeout }
+
+  // If a check overtakes a report, its next copy has to do.
+  asked = given_up + if @links is :uneven | :jittery { 1s + @lateness } else { 0s }
+  checked = asked + @latency * 2 + 1s * @timing.robustness
+
+  // Nobody hears of a listener's crash, and after a gateway's there may be nobody to ask. An answer
+  // that's minutes late is as good as lost: the querier may have cut off a source that another
+  // gateway still forwards, and then it has nothing to check when that listener leaves.
+  upset = max(@last_crash, @stalls_until)
+  min(max(checked, upset + timeout * 2), given_up + timeout)
+}
+
 fn Channel.expect_rules_hold(self, time: MonotonicTime) {
-  repeats = @timing.repeat_interval * (@timing.robustness - 1)
-  time_to_join = @links.longest + if @loses_messages { repeats } else { 0s }
-
-  // A gateway can't learn of a crash, or be sure to learn of a departure that it lost, or that
-  // overtook the same listener's join. If a check overtakes a report, its next copy has to do.
-  time_to_cut = if @loses_messages or @last_crash > long_ago or @links is :shuffled {
-    @links.longest + 20s * @timing.robustness + 4s
-  } else if @links is :uneven | :jittery {
-    @links.longest * 2 + 1s + 1s * @timing.robustness
-  } else {
-    @links.longest * 2 + 1s * @timing.robustness
-  }
-
   for group in 0..group_count {
     for source in 0..source_count {
       since = [0, 1, 2].filter_map(index => @wanted_since.get((index, group, source))).min()
       for slot in @gateways {
         running = slot else continue
         is_forwarded = running.gateway.forwards(group, source, time)
-        is_warm = time >= running.started + @timing.response_time + @links.longest * 2
         if since is some(start) {
-          if is_warm and time >= start + time_to_join { expect is_forwarded }
-        } else if time >= (@given_up.get((group, source)) else long_ago) + time_to_cut {
+          if time >= max(@start_by(start), running.warm) { expect is_forwarded }
+        } else if time >= @end_by(@given_up.get((group, source)) else long_ago) {
           expect not is_forwarded
         }
       }
@@ -251,6 +297,10 @@ test "what's wanted is never cut off, and what isn't ends within a check" (setup
 test "nothing wanted is cut off by as many losses as the robustness allows" (setup: Setup) {
   var channel = Channel.new(setup)
   channel.loses_messages = true
+
+  // If only a check's last copy gets through, the lateness of all of its ticks adds up.
+  channel.lateness /= setup.robustness
+  for edit overslept in channel.overslept { overslept /= setup.robustness }
   for _ in 0..40 {
     channel.change_a_filter()
     channel.pause()
@@ -264,6 +314,22 @@ test "nothing wanted is cut off as gateways and listeners crash and restart" (se
     channel.pause()
   }
 
+  channel.wait(90s)
+  channel.expect_lowest_id_asks()
+}
+
+test "feeds time out though ticks are minutes late, and what's wanted comes back" (setup: Setup) {
+  var channel = Channel.new(setup)
+  channel.stalls_until = MonotonicTime.distant_future()
+  channel.unsettled_until = MonotonicTime.distant_future()
+  for _ in 0..40 {
+    channel.change_a_filter()
+    channel.pause()
+  }
+
+  channel.stalls_until = channel.now
+  for node in 0..node_count { channel.tick(node) }
+  channel.unsettled_until = channel.now + 25s
   channel.wait(90s)
   channel.expect_lowest_id_asks()
 }
