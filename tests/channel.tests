@@ -23,7 +23,8 @@ data InFlight { arrives: MonotonicTime, to: Int, message: Message }
 data Running { gateway: Gateway<Int, Int>, warm: MonotonicTime }
 
 type Channel {
-  timing: Timing,
+  // What each node starts with. The first is the usual one.
+  timings: List<Timing>,
   links: Links,
   // The longest that a message takes.
   latency: Duration,
@@ -67,23 +68,38 @@ table Links       | longest: Duration {
   shuffled        | 250ms - 1us
 }
 
+type Timings = all_the_same | own_repeat_intervals | all_different
+
 data Setup { seed: u32, robustness: Robustness, links: Links, has_late_ticks: Bool }
 
-fn Channel.new(setup: Setup) -> Channel {
-  timing = Timing { robustness: setup.robustness, query_interval: 20s, response_time: 2s }
+fn timing_of(node: Int, robustness: Robustness, timings: Timings) -> Timing {
+  usual = Timing { robustness, query_interval: 20s, response_time: 2s }
+  repeat_interval = [1s, 3s, 2s][node % 3]
+  match timings {
+    :all_the_same => usual
+    :own_repeat_intervals => Timing { ..usual, repeat_interval }
+    :all_different => Timing {
+      robustness: (robustness + node - 1) % 3 + 1,
+      query_interval: [20s, 10s, 30s][node % 3],
+      response_time: [2s, 4s, 3s][node % 3],
+      repeat_interval,
+    }
+  }
+}
 
+fn Channel.new(setup: Setup, timings: Timings = :all_the_same) -> Channel {
   // A late tick uses up time that's allowed for the round trip.
   lateness = if setup.has_late_ticks { 100ms } else { 0s }
   latency = max(setup.links.longest - lateness / 2, min(setup.links.longest, 1ms))
   var channel = Channel {
-    timing,
+    timings: List.filled_by(node_count, node => timing_of(node, setup.robustness, timings)),
     links: setup.links,
     latency,
     lateness,
     rng: random.new(setup.seed),
   }
 
-  channel.listeners = List.filled(listener_count, Listener.new(timing))
+  channel.listeners = channel.timings[gateway_count..].map(timing => Listener.new(timing))
   channel.gateways = List.filled(gateway_count, none)
   for id in 0..gateway_count { channel.start_gateway(id) }
   channel.wait(10s)
@@ -91,9 +107,14 @@ fn Channel.new(setup: Setup) -> Channel {
 }
 
 fn Channel.start_gateway(edit self, id: Int) {
-  warm = @now + @timing.response_time + @latency * 2 + @lateness
-  @gateways[id] = Running { gateway: Gateway.new(u64(id), @now, @timing), warm }
+  timing = @timings[id]
+  warm = @now + timing.response_time + @latency * 2 + @lateness
+  @gateways[id] = Running { gateway: Gateway.new(u64(id), @now, timing), warm }
   @tick(id)
+}
+
+fn Channel.longest(self, time: fn(Timing) -> Duration) -> Duration {
+  @timings.map(time).max() else panic("there are nodes")
 }
 
 // Races are won and lost at the ends of the range, so those are drawn most.
@@ -125,8 +146,8 @@ fn Channel.send(edit self, from: Int, message: Message) {
 // Loses as many deliveries in each timeout as the robustness is meant to cover.
 fn Channel.is_lost(edit self) -> Bool {
   if not @loses_messages or not @rng.chance(0.1) { return false }
-  recent = @losses.count(time => @now - time <= @timing.interest_timeout())
-  if recent >= @timing.robustness - 1 { return false }
+  recent = @losses.count(time => @now - time <= @timings[0].interest_timeout())
+  if recent >= @timings[0].robustness - 1 { return false }
   @losses.push(@now)
   true
 }
@@ -200,21 +221,28 @@ fn Channel.wait(edit self, duration: Duration) {
 
 // When a source has to be forwarded from, if it has been wanted since then.
 fn Channel.start_by(self, wanted: MonotonicTime) -> MonotonicTime {
-  repeats = (@timing.repeat_interval + @lateness) * (@timing.robustness - 1)
+  repeats = @longest(timing => (timing.repeat_interval + @lateness) * (timing.robustness - 1))
   max(wanted + @latency + if @loses_messages { repeats } else { 0s }, @unsettled_until)
 }
 
 // When a source has to have ended, if its last listener gave it up then.
 fn Channel.end_by(self, given_up: MonotonicTime) -> MonotonicTime {
-  timeout = @latency + 20s * @timing.robustness + 4s
+  timeout = @latency
+    + @longest(timing => timing.query_interval * timing.robustness + timing.response_time * 2)
 
   // A gateway can't be sure to learn of a departure that it lost, or that overtook the same
   // listener's join.
   if @loses_messages or @links is :shuffled { return given_up + timeout }
 
   // If a check overtakes a report, its next copy has to do.
-  asked = given_up + if @links is :uneven | :jittery { 1s + @lateness } else { 0s }
-  checked = asked + @latency * 2 + 1s * @timing.robustness
+  asked = given_up
+    + if @links is :uneven | :jittery {
+      @longest(timing => timing.repeat_interval) + @lateness
+    } else {
+      0s
+    }
+
+  checked = asked + @latency * 2 + @longest(timing => timing.repeat_interval * timing.robustness)
 
   // Nobody hears of a listener's crash, and after a gateway's there may be nobody to ask. An answer
   // that's minutes late is as good as lost: the querier may have cut off a source that another
@@ -266,7 +294,7 @@ fn Channel.crash_something(edit self) {
   index = @rng.below(3)
   match @rng.below(4) {
     0 => {
-      @listeners[index] = Listener.new(@timing)
+      @listeners[index] = Listener.new(@timings[0])
       for group in 0..group_count { @note_wish(index, group, _ => false) }
     }
     1 => @start_gateway(index)
@@ -286,7 +314,7 @@ fn Channel.expect_lowest_id_asks(self) {
 }
 
 test "what's wanted is never cut off, and what isn't ends within a check" (setup: Setup) {
-  var channel = Channel.new(setup)
+  var channel = Channel.new(setup, each(:all_the_same, :own_repeat_intervals))
   for _ in 0..40 {
     channel.change_a_filter()
     channel.pause()
@@ -308,7 +336,7 @@ test "nothing wanted is cut off by as many losses as the robustness allows" (set
 }
 
 test "nothing wanted is cut off as gateways and listeners crash and restart" (setup: Setup) {
-  var channel = Channel.new(setup)
+  var channel = Channel.new(setup, each(:all_the_same, :own_repeat_intervals))
   for _ in 0..40 {
     if channel.rng.chance(0.2) { channel.crash_something() } else { channel.change_a_filter() }
     channel.pause()
@@ -332,4 +360,29 @@ test "feeds time out though ticks are minutes late, and what's wanted comes back
   channel.unsettled_until = channel.now + 25s
   channel.wait(90s)
   channel.expect_lowest_id_asks()
+}
+
+test "nodes with different timings settle on the querier's, which outlives it" (setup: Setup) {
+  var channel = Channel.new(setup, :all_different)
+
+  // A feed may pause while the gateways disagree.
+  channel.unsettled_until = channel.now + 60s
+  for _ in 0..5 { channel.change_a_filter() }
+  channel.wait(60s)
+
+  for querier in 0..gateway_count {
+    channel.expect_lowest_id_asks()
+    expect channel.listeners.all(listener => listener.timing == channel.timings[0])
+    expect channel.gateways.all(
+      slot => (slot?.gateway.timing else channel.timings[0]) == channel.timings[0]
+    )
+    for _ in 0..10 {
+      channel.change_a_filter()
+      channel.pause()
+    }
+
+    channel.gateways[querier] = none
+    channel.last_crash = channel.now
+    channel.wait(90s)
+  }
 }
