@@ -46,6 +46,7 @@ pub fn Gateway.new(
   }
 
   claim result.is_querier(now) and result.next_tick() == now
+  claim result.general_query_due() == now and result.id == id and result.timing == timing
 
   Gateway {
     id,
@@ -137,6 +138,7 @@ pub fn Gateway.hear_report(
 
   claim if result is some(query) { query.check is some(check) and not check.is_answered }
   claim @id == old @id and @timing == old @timing and @defers_until == old @defers_until
+  claim @next_general_query == old @next_general_query
 
   if not report.wanted.is_empty() {
     edit interest = @interests.get_or_insert(report.group, Interest.new())
@@ -206,6 +208,13 @@ pub fn Gateway.hear_query(edit self, query: Query<Group, Source>, now: Monotonic
       }
   }
 
+  claim @next_general_query
+    == if query.check is none and query.from < @id {
+      @defers_until
+    } else {
+      old @next_general_query
+    }
+
   claim @id == old @id and identical(@repeats, old @repeats)
   claim @timing == if query.check is none and query.from < @id { query.timing } else { old @timing }
 
@@ -249,7 +258,15 @@ pub fn Gateway.tick(edit self, now: MonotonicTime) -> List<Query<Group, Source>>
   }
 
   claim every query in result { query.check is not none or @is_querier(now) }
-  claim if now >= old @next_general_query { result.first() is some(query) and query.check is none }
+  claim if now >= old @next_general_query {
+    result.first() is some(query)
+      and query.check is none
+      and query.timing == @timing
+      and now <= @next_general_query <= now + @timing.query_interval
+  } else {
+    @next_general_query == old @next_general_query
+  }
+
   claim @id == old @id and @timing == old @timing and @defers_until == old @defers_until
 
   if now >= @next_sweep {
@@ -320,6 +337,8 @@ fn sweep<Group: Key + Copy + Owned, Source: Key + Copy + Owned>(
   for _, edit interest in interests { interest.forget_ended(now) }
   interests.retain((_, interest) => not interest.has_ended(now))
 }
+
+pub spec fn Gateway.general_query_due(self) -> MonotonicTime { @next_general_query }
 
 // No check that has copies left has had an answer for this source.
 pub spec fn Gateway.has_no_answer(self, group: Group, source: Source) -> Bool {
