@@ -76,6 +76,23 @@ test "a new gateway asks at once, again soon, and then at each interval" {
   expect general_query_times(edit gateway, 300s) == [0s, 31.25s, 156.25s, 281.25s]
 }
 
+test "there are as many early queries as the robustness says, with time to answer each" {
+  timing = Timing { robustness: 3, query_interval: 20s, response_time: 8s }
+  var gateway = Gateway<Text, Int>.new(5, at(0s), timing)
+  expect general_query_times(edit gateway, 60s) == [0s, 8s, 16s, 36s, 56s]
+}
+
+test "the next query or copy is counted from a late tick" {
+  timing = Timing { robustness: 3, repeat_interval: 3s }
+  var gateway = forwarding(Filter.only([1]), timing)
+  _ = gateway.hear_report(drops("news", Filter.only([1])), at(10s))
+  expect gateway.next_tick() == at(13s)
+  expect gateway.tick(at(14s)).size == 1 and gateway.next_tick() == at(17s)
+
+  for late in [40s, 80s, 210s] { expect gateway.tick(at(late)).has(general_query(5, timing)) }
+  expect general_query_times(edit gateway, 400s) == [335s]
+}
+
 test "a late tick sends one query, and not one for each that was missed" {
   var gateway = new_gateway()
   expect gateway.tick(at(1h)) == [general_query(5)]
@@ -153,6 +170,15 @@ test "an answer keeps a source, and the check's next copy says so" {
   expect gateway.filter("news", at(12s)) == Filter.only([1])
 }
 
+test "a copy says that it's answered, even if another departure has followed the answer" {
+  var gateway = forwarding(Filter.only([1]))
+  _ = gateway.hear_report(drops("news", Filter.only([1])), at(10s))
+  gateway.hear(wants("news", Filter.only([1])), 10s)
+  _ = gateway.hear_report(drops("news", Filter.only([1])), at(10s + 1us))
+  expect gateway.tick(at(11s)) == [check_query(5, Filter.only([1]), is_answered: true)]
+  expect gateway.tick(at(11s + 1us)) == [check_query(5, Filter.only([1]))]
+}
+
 test "a newly excluded source is only blocked after a check" {
   var gateway = forwarding(Filter.all_but([1]))
   query = gateway.hear_report(drops("news", Filter.only([1, 2])), at(10s))
@@ -176,6 +202,7 @@ test "dropping what isn't forwarded, or is wanted in the same report, starts no 
     10s,
   )
   expect gateway.deadline("news", 1) == at(280s) and gateway.groups(at(10s)) == ["news"]
+  expect gateway.interests.keys() == ["news"]
 }
 
 test "another gateway leaves the check to the querier, and counts down when it hears it" {
@@ -227,6 +254,17 @@ test "groups that have ended are freed, whether or not the gateway is the querie
   _ = general_query_times(edit gateway, 400s)
   expect gateway.interests.keys() == ["sport"]
   expect gateway.filter("sport", at(400s)) == Filter.all_but([1])
+}
+
+test "a source is freed within a query interval of its end, though its group lives on" {
+  var gateway = new_gateway()
+  gateway.hear(wants("news", Filter.only([1, 2, 3, 4])), 0s)
+  for round in 1..=2 {
+    _ = gateway.hear_report(drops("news", Filter.only([round])), at((round - 1) * 125s))
+    _ = general_query_times(edit gateway, round * 125s)
+    interest = gateway.interests.get("news") else panic("sources 3 and 4 are still wanted")
+    expect interest.deadline(round) == MonotonicTime.distant_past()
+  }
 }
 
 test "freeing a source doesn't make its check look answered" {

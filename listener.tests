@@ -52,6 +52,24 @@ test "a listener's very first joins are sent twice, even with a robustness of 1"
   expect listener.next_tick() == MonotonicTime.distant_future()
 }
 
+test "a departure is sent once with a robustness of 1, however new the listener is" {
+  var listener = new_listener(Timing { robustness: 1 })
+  _ = listener.listen("news", Filter.only([1]), at(0s))
+  _ = listener.leave("news", at(100ms))
+  _ = listener.tick(at(250ms))
+  expect listener.next_tick() == MonotonicTime.distant_future()
+}
+
+test "a departure's copies are a repeat interval apart, counted from a late tick" {
+  var listener = listening_to(Filter.only([1]))
+  listener.hear_query(general_query(5, Timing { robustness: 3, repeat_interval: 3s }), at(5s), 0)
+  _ = listener.tick(at(5s))
+  _ = listener.leave("news", at(10s))
+  expect listener.next_tick() == at(13s)
+  expect listener.tick(at(14s)) == [drops("news", Filter.only([1]))]
+  expect listener.next_tick() == at(17s)
+}
+
 test "a change that has been undone isn't repeated as it was" {
   var listener = new_listener()
   _ = listener.listen("news", Filter.only([1, 2]), at(0s))
@@ -78,6 +96,27 @@ test "a general query is answered once, for every group, after the delay that wa
   expect listener.tick(at(12.5s))
     == [wants("news", Filter.all_but([1])), wants("sport", Filter.only([2]))]
   expect listener.next_tick() == MonotonicTime.distant_future()
+}
+
+test "general queries that overlap get one answer, at the sooner time" {
+  var listener = listening_to(Filter.everything())
+  (first, second) = each((draws / 2, draws - 1), (draws - 1, draws / 2))
+  listener.hear_query(general_query(5), at(10s), first)
+  listener.hear_query(general_query(6), at(10s), second)
+  expect listener.next_tick() == at(15s)
+  expect listener.tick(at(15s)) == [wants("news", Filter.everything())]
+  expect listener.next_tick() == MonotonicTime.distant_future()
+}
+
+test "nothing is kept of a check once it's answered" {
+  var listener = listening_to(Filter.everything())
+  for source in 1..=3 {
+    listener.hear_query(check_query(5, Filter.only([source])), at(source * 10s), 0)
+    expect listener.tick(at(source * 10s + 1s)) == [wants("news", Filter.only([source]))]
+  }
+
+  expect listener.checked.is_empty()
+  expect listener.checked_earlier.take_due(MonotonicTime.distant_future()).is_empty()
 }
 
 test "a check is answered for just the sources that are asked about and wanted" {
