@@ -68,7 +68,7 @@ pub fn Filter.union(take self, other: Filter<Source>) -> Filter<Source> {
       :exclude(b) => :exclude(b.difference(a))
     }
     :exclude(a) => match other {
-      :include(b) => :exclude(a.difference(b))
+      :include(b) => :exclude(without(a, b))
       :exclude(b) => :exclude(common(a, b))
     }
   }
@@ -77,4 +77,10 @@ pub fn Filter.union(take self, other: Filter<Source>) -> Filter<Source> {
 // Walks the smaller set, so that a question about one source is cheap however long a list is.
 fn common<Source: Key + Copy + Owned>(a: Set<Source>, b: Set<Source>) -> Set<Source> {
   if a.size <= b.size { a.intersection(b) } else { b.intersection(a) }
+}
+
+// Works in place, so that taking one source out of a long list is cheap.
+fn without<Source: Key + Copy + Owned>(take a: Set<Source>, b: Set<Source>) -> Set<Source> {
+  for source in b { a.swap_remove(source) }
+  a
 }

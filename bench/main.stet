@@ -1,6 +1,6 @@
 // Times the package on many groups, on long lists, and on many departures at once.
 
-import listening { Filter, Gateway, Listener, Report }
+import listening { Check, Filter, Gateway, Listener, Query, Report, Timing }
 
 const count = 1_000_000
 
@@ -49,6 +49,10 @@ fn many_groups(now: MonotonicTime) {
   timed("free a group", () => { _ = gateway.tick(now + 1h) })
 }
 
+fn check_on(take sources: Filter<Int>) -> Query<Int, Int> {
+  Query { from: 1, timing: Timing {}, check: Check { group: 0, sources, is_answered: false } }
+}
+
 fn many_sources(now: MonotonicTime) {
   var gateway = Gateway<Int, Int>.new(1, now), stayer = Listener<Int, Int>.new()
   timed("list a source", () => {
@@ -70,6 +74,13 @@ fn many_sources(now: MonotonicTime) {
     () => for answer in stayer.tick(now + 500ms) { _ = gateway.hear_report(answer, now) },
   )
   if not gateway.forwards(0, count - 1, now + 2s) { panic("a feed was lost") }
+
+  var idle = Listener<Int, Int>.new()
+  idle.hear_query(check_on(Filter.all_but(List.filled_by(count, n => n))), now, 0)
+  timed(
+    "hear a check, after one with a long list",
+    () => for source in 0..count { idle.hear_query(check_on(Filter.only([source])), now, 0) },
+  )
 
   // Each of these reports names one source, and covers all the rest.
   timed(
