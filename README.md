@@ -63,29 +63,47 @@ A `Filter` is `only(sources)`, `all_but(sources)`, `everything()` or `nothing()`
 
 | `Timing` | Default | |
 |-|-|-|
-| `robustness` | 2 | How many times a change or a check is sent. |
+| `robustness` | 2 | How many times a change or a check is sent. At 1, a few are still sent twice (NOTES.md). |
 | `query_interval` | 125 s | The time between general queries. |
 | `response_time` | 10 s | How long listeners may take to answer one. |
-| `repeat_interval` | 1 s | The time between copies. Listeners answer a check in half of it. |
+| `repeat_interval` | 1 s | The time between copies. Listeners answer a check after a quarter to a half of it. |
 
 Interest times out after robustness × query interval + 2 × response time (270 s). A dropped source that nobody answers for is cut after robustness × repeat interval (2 s). A silent querier is replaced after robustness × query interval + half the response time (255 s). `Timing.of` checks settings that come from outside.
+
+Messages may arrive in any order, if each takes under a quarter of the repeat interval and a sixth of the response time (250 ms). Late ticks use up some of that allowance.
 
 Nothing is authenticated, and memory grows with what's reported, so on a channel that you don't trust, screen messages before you pass them in.
 
 `forwards` takes two hash lookups, or about 70 ns among a million groups (bench/main.stet). A message with an include list costs time in proportion to that list, and one with an exclude list also walks its group's listed sources.
 
 ## What's proved
-These are proved with Ints for groups and sources. The first three are in proved.stet.
-- **A departure doesn't cut off what another listener wants.** If the check and its answer are delivered, each in under a quarter of the repeat interval, the source either loses no time, or is still forwarded when the answer arrives and is renewed in full. That's for one departure, at the querier, from any state.
-- **A wanted source isn't blocked.** At the moment that the answers to a general query arrive together, a source that any listener wants is forwarded, whatever the others exclude or drop.
+These are proved with Ints for groups and sources.
+
+**A source that a listener wants stays forwarded** (proved_channel.stet). That's at every moment, once the listener's join has had time to arrive, and at any gateway, whether or not it's asking. It holds from one general query to the next and through takeovers, whatever other listeners exclude or drop, however their departures overlap, and in any order of delivery. A gateway that restarts, and is ticked at once, forwards it again after a response time, a round trip and a tick's lateness. The proof assumes that:
+- Every query reaches the listener, and every report of its own reaches the gateway. So it doesn't cover lost messages, or a listener that starts while a query is on its way.
+- Each message takes under a quarter of the repeat interval. Two messages and a tick's lateness take under half of it, and three messages and two ticks' lateness take under half of the response time. That goes for the timing of every gateway.
+- Gateways with lower ids send their general queries with this gateway's timing.
+- The timeouts, and the clock, are nowhere near the limits of a `MonotonicTime`.
+
+These are in proved.stet:
 - **Interest ends at exactly its timeout,** if no earlier report gave that source longer, no later one wants or drops it, and no check names it, whatever other messages and ticks come between.
-- Only a report that wants a source starts or prolongs it. A report shortens a source only at the querier, which then returns a check that asks about it.
-- A listener reports exactly what changed, never asks for what it doesn't want or drops what it does, and if it's ticked when it asks, answers in time for all that it's asked about and wants.
-- A gateway defers exactly when it hears a general query from a lower id, and sends none of its own until the takeover timeout has passed.
+- **The last departure ends a feed** at the querier, within robustness × repeat interval, if no later report wants it. However late the ticks are, no copy of the check says that it's answered, unless an earlier check that was answered still has copies to send.
+- From any state of the querier and a listener, a single departure costs a source no time, or it's renewed in full before it ends. From any state of a gateway, the answers to a general query unblock all that's wanted.
 - `filter` agrees with `forwards`, and holds until `next_expiry` if nothing more is heard.
 
+These are claims on single calls:
+- Only a report that wants a source starts or prolongs it. A report shortens a source only at the querier, which then returns a check that asks about it. Another gateway that hears an unanswered check ends the source within that check's timeout.
+- A listener reports exactly what changed, never asks for what it doesn't want or drops what it does, and if it's ticked when it asks, answers in time for all that it's asked about and wants.
+- A gateway defers exactly when it hears a general query from a lower id, and sends none of its own until the takeover timeout has passed.
+- A gateway adopts the timing of just those queries, and a listener that of any general query. Neither adopts a check's.
+
 ## What's only tested
-- The lengths of the timeouts, the schedule of queries and repeats, the lists from `groups`, freeing memory, and the formats.
-- Whole channels, by simulation: overlapping departures, several gateways agreeing on one querier, takeover without a gap, crashes and restarts, and up to robustness − 1 lost messages in each timeout. Losses and crashes are tested apart, since a loss during a takeover can interrupt a feed.
+- The exact lengths of the timeouts, the schedule of queries and repeats, the lists from `groups`, freeing memory, and the formats. So is that a node doesn't ask for ticks without end, which would stop the clock in the first proof.
+- Whole channels, by simulation (tests/channel.tests), with links that are even, uneven, jittery or shuffled, and ticks that are early or late:
+  - Several gateways agree on one querier, and on its timing if they start with their own.
+  - A feed ends soon after its last listener leaves, at every gateway. After a loss, a crash, or a departure that overtakes its own join, it may last until its timeout.
+  - Nothing wanted is cut off as listeners and gateways crash and restart, or by up to robustness − 1 lost messages in each timeout. Losses and crashes are tested apart, since a loss during a takeover can interrupt a feed.
+  - Feeds come back after ticks have been minutes late.
+  - Slow queries and quick reports do no harm, if everyone hears each at the same time, and the round trip is within 0.5 s.
 
 A `Timing` or a draw that's out of range is checked at run time, and panics where it's made.

@@ -1,5 +1,5 @@
 // The rules that take several calls, on both sides, to state. This file is only here for its
-// proofs, and the package's users can't import it.
+// proofs, and the package's users can't import it. proved_channel.stet follows a source over time.
 
 import ./gateway { Gateway, says_answered }
 import ./listener { Listener, asks_for }
@@ -165,6 +165,7 @@ pub fn last_departure_ends_the_feed(
   var sent = List<Query<Int, Int>>()
   _ = gateway.hear_report(departure, heard)
   for (time, event) in events {
+    // Only a report that wants the source could move its deadline later.
     invariant gateway.deadline(group, source) <= cutoff
     invariant if (old gateway).has_no_answer(group, source) {
       gateway.has_no_answer(group, source)
