@@ -87,7 +87,7 @@ These are proved with Ints for groups and sources.
 
 These are in proved.stet:
 - **Interest ends at exactly its timeout,** if no earlier report gave that source longer, no later one wants or drops it, and no check names it, whatever other messages and ticks come between.
-- **The last departure ends a feed** at the querier, within robustness × repeat interval, if no later report wants it. However late the ticks are, no copy of the check says that it's answered, unless an earlier check that was answered still has copies to send.
+- **The last departure ends a feed** at the querier, within the check's timeout, if no later report wants it. However late the ticks are, no copy of the check says that it's answered, unless an earlier check that was answered still has copies to send.
 - From any state of the querier and a listener, a single departure costs a source no time, or it's renewed in full before it ends. From any state of a gateway, the answers to a general query unblock all that's wanted.
 - `filter` agrees with `forwards`, and holds until `next_expiry` if nothing more is heard.
 
