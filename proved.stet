@@ -182,6 +182,29 @@ pub fn last_departure_ends_the_feed(
   sent
 }
 
+// Another gateway hears whatever check a departure starts. Whatever either of them knew before, the
+// feed ends there too, unless the querier was already about to cut it off.
+pub fn departure_ends_the_feed_elsewhere(
+  edit querier: Gateway<Int, Int>,
+  edit other: Gateway<Int, Int>,
+  departure: Report<Int, Int>,
+  source: Int,
+  heard: MonotonicTime,
+  check_heard: MonotonicTime,
+) {
+  spec group = departure.group
+  spec timeout = old querier.timing.check_timeout()
+  spec was_ending = (old querier).forwards(group, source, heard)
+    and not (old querier).forwards(group, source, heard + timeout)
+
+  require querier.is_querier(heard) and other.id != querier.id
+  require departure.dropped.has(source) and not departure.wanted.has(source)
+
+  claim was_ending or not other.forwards(group, source, check_heard + timeout)
+
+  if querier.hear_report(departure, heard) is some(check) { other.hear_query(check, check_heard) }
+}
+
 // A caller that copies a group's filter, and sleeps until its next expiry, never has a stale copy.
 pub fn filter_holds_until_it_expires(
   gateway: Gateway<Int, Int>,

@@ -54,3 +54,11 @@ test "the last departure ends the feed, though the next tick is very late" {
   sent = last_departure_ends_the_feed(edit gateway, departure, 1, at(10s), events)
   expect sent.filter_map(query => query.check?.is_answered) == [false]
 }
+
+test "a departure ends the feed at another gateway" {
+  var querier = Gateway<Int, Int>.new(1, at(0s)), other = Gateway<Int, Int>.new(2, at(0s))
+  _ = other.hear_report(joining(), at(0s))
+  departure = Report { group: 7, wanted: Filter<Int>.nothing(), dropped: Filter.only([1]) }
+  departure_ends_the_feed_elsewhere(edit querier, edit other, departure, 1, at(10s), at(10.2s))
+  expect other.deadline(7, 1) == at(12.2s) and other.filter(7, at(13s)) == Filter.all_but([1])
+}

@@ -230,17 +230,14 @@ fn Channel.end_by(self, given_up: MonotonicTime) -> MonotonicTime {
   timeout = @latency
     + @longest(timing => timing.query_interval * timing.robustness + timing.response_time * 2)
 
-  // A gateway can't be sure to learn of a departure that it lost, or that overtook the same
-  // listener's join.
-  if @loses_messages or @links is :shuffled { return given_up + timeout }
+  // A gateway can't be sure to learn of a departure that overtook the same listener's join. And the
+  // copies that make up for overtaking may be the ones that are lost.
+  may_overtake = @links is :uneven | :jittery | :shuffled
+  if @links is :shuffled or (may_overtake and @loses_messages) { return given_up + timeout }
 
-  // If a check overtakes a report, its next copy has to do.
-  asked = given_up
-    + if @links is :uneven | :jittery {
-      @longest(timing => timing.repeat_interval) + @lateness
-    } else {
-      0s
-    }
+  // If a message is lost, or a check overtakes a report, a later copy has to do.
+  waits = if @loses_messages { @timings[0].robustness - 1 } else { Int(may_overtake) }
+  asked = given_up + (@longest(timing => timing.repeat_interval) + @lateness) * waits
 
   checked = asked + @latency * 2 + @longest(timing => timing.repeat_interval * timing.robustness)
 
@@ -322,7 +319,22 @@ test "what's wanted is never cut off, and what isn't ends within a check" (setup
   }
 }
 
-test "nothing wanted is cut off by as many losses as the robustness allows" (setup: Setup) {
+test "what isn't wanted ends within a check, though a gateway has just restarted" (setup: Setup) {
+  var channel = Channel.new(setup)
+  for _ in 0..10 {
+    // A restart would lose any copies that the querier has yet to send.
+    channel.wait(6s)
+    channel.start_gateway(channel.rng.below(gateway_count))
+    for _ in 0..4 {
+      channel.change_a_filter()
+      channel.pause()
+    }
+  }
+}
+
+test "as many losses as the robustness allows cut off nothing, and only delay an end" (
+  setup: Setup,
+) {
   var channel = Channel.new(setup)
   channel.loses_messages = true
 
