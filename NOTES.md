@@ -17,7 +17,7 @@
 ## Other rules
 - A report that excludes a source leaves its deadline alone. RFC 3376 sometimes renews it, which would break rules 3 and 4.
 - A source that's both wanted and dropped in one report counts as wanted.
-- A departure never puts a cut off, and starts no check for a source that would end by then anyway.
+- A departure never puts a cut off, and starts no check for a source that the querier is forwarding but would end by then anyway. A source that it isn't forwarding is checked, since another gateway may be.
 - With a robustness of 1, a check is still sent twice if one of its sources was renewed in the last quarter of a repeat interval, since it could overtake that report. So is a join within a quarter of a repeat interval of the listener's first, since it could overtake a check that the listener missed. Its copy follows a quarter of an interval later.
 - A departure that arrives before the same listener's earlier join counts as lost, and the feed may last until its timeout.
 - A new gateway forwards nothing until it hears reports. It asks at once, and its first `robustness` general queries are a quarter of the query interval apart, or the response time if that's longer. If it defers before its first tick, it doesn't ask, and may wait a query interval to learn what's wanted.
@@ -26,4 +26,3 @@
 - A gateway adopts the timing of one that it defers to, and keeps it after a takeover. A listener adopts that of any general query. Deadlines that are already set stay as they are, so give all gateways the same timing, or a feed may pause as one hands over to another. A check's timing is never adopted, and all of its copies keep the timing that it began with.
 - A listener answers a check between a quarter and a half of its repeat interval after hearing it, so that the answer can't reach a gateway before the check does. Checks share an answer if its time suits them all. It names those of their sources that are wanted when it's sent, and if there are none, nothing is sent. A listener never stays quiet because another has answered.
 - A late tick sends each thing that's due once, and counts the next interval from then. It never makes a feed outlast its deadline. But its lateness counts as part of the round trip, and if copies are lost, so does that of the ticks that sent them.
-- The querier only checks sources that it's forwarding. If it has missed an answer that another gateway heard, that gateway may keep the feed until its timeout.

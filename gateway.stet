@@ -77,8 +77,21 @@ pub fn Gateway.deadline(self, group: Group, source: Source) -> MonotonicTime {
 pub fn Gateway.filter(self, group: Group, now: MonotonicTime) -> Filter<Source> {
   claim every source: Source { result.has(source) == @forwards(group, source, now) }
 
+  @forwarded_among(group, Filter.everything(), now)
+}
+
+fn Gateway.forwarded_among(
+  self,
+  group: Group,
+  sources: Filter<Source>,
+  time: MonotonicTime,
+) -> Filter<Source> {
+  claim every source: Source {
+    result.has(source) == (sources.has(source) and @forwards(group, source, time))
+  }
+
   interest = @interests.get(group) else return Filter.nothing()
-  interest.wanted_at(now, Filter.everything())
+  interest.wanted_at(time, sources)
 }
 
 // When the group's filter next shrinks, if nothing more is heard and it isn't empty already.
@@ -99,8 +112,8 @@ pub fn Gateway.groups(self, now: MonotonicTime) -> List<Group> {
   })
 }
 
-// Takes in a listener's report. If it drops sources that are being forwarded, the querier returns a
-// check for the caller to send, and cuts them off unless somebody answers.
+// Takes in a listener's report. If it drops any sources, the querier returns a check for the caller
+// to send, and cuts them off unless somebody answers.
 pub fn Gateway.hear_report(
   edit self,
   report: Report<Group, Source>,
@@ -127,8 +140,17 @@ pub fn Gateway.hear_report(
     }
   }
 
+  // The querier asks about just what's dropped, apart from what it was about to cut off anyway.
+  claim every group: Group, source: Source {
+    is_dropped =
+      group == report.group and report.dropped.has(source) and not report.wanted.has(source)
+    was_ending = now < (old self).deadline(group, source) <= now + @timing.check_timeout()
+    (result is some(query) and query.asks_about(group, source))
+      == (@is_querier(now) and is_dropped and not was_ending)
+  }
+
   claim if result is some(query) {
-    @is_querier(now) and query.check is not none and query.timing == @timing
+    @is_querier(now) and query.check is not none and query.from == @id and query.timing == @timing
   }
 
   claim every group: Group, source: Source {
@@ -155,15 +177,17 @@ fn Gateway.start_check(
   dropped: Filter<Source>,
   now: MonotonicTime,
 ) -> Query<Group, Source>? {
-  edit interest = try @interests.get(group)
   cutoff = now + @timing.check_timeout()
 
-  // A source that will end by then anyway is left out, so a repeated departure starts nothing new.
-  sources = interest.wanted_at(cutoff, dropped)
+  // A source that's about to end anyway is left out, so a repeated departure starts nothing new.
+  // One that isn't forwarded here is checked, since another gateway may have heard it asked for.
+  forwarded = @forwarded_among(group, dropped, now)
+  ending = forwarded.difference(@forwarded_among(group, dropped, cutoff))
+  sources = dropped.difference(ending)
   if sources.is_empty() { return none }
 
-  copies_left = copies_after_first(interest, sources, @timing, now)
-  interest.shorten(sources, cutoff)
+  copies_left = @copies_after_first(group, sources, now)
+  if edit @interests.get(group) is some(interest) { interest.shorten(sources, cutoff) }
   if copies_left > 0 {
     repeat = Repeat { group, sources, timing: @timing, cutoff, copies_left }
     @repeats.add(now + @timing.repeat_interval, repeat)
@@ -174,15 +198,15 @@ fn Gateway.start_check(
 
 // A report that has only just renewed a source may reach another gateway after the check, and undo
 // it there. So that check gets a second copy, even if the robustness allows for no losses.
-fn copies_after_first<Source: Key + Copy + Owned>(
-  interest: Interest<Source>,
+fn Gateway.copies_after_first(
+  self,
+  group: Group,
   sources: Filter<Source>,
-  timing: Timing,
   now: MonotonicTime,
 ) -> Int {
-  if timing.robustness > 1 { return timing.robustness - 1 }
-  settled = now - timing.overtaking_limit() + timing.interest_timeout()
-  if interest.wanted_at(settled, sources).is_empty() { 0 } else { 1 }
+  if @timing.robustness > 1 { return @timing.robustness - 1 }
+  settled = now - @timing.overtaking_limit() + @timing.interest_timeout()
+  if @forwarded_among(group, sources, settled).is_empty() { 0 } else { 1 }
 }
 
 // Takes in another gateway's query. The gateway's own, if the channel echoes them, are ignored.
@@ -309,11 +333,7 @@ fn Gateway.repeated_checks(self, repeat: Repeat<Group, Source>) -> List<Query<Gr
     }
   }
 
-  answered = match @interests.get(repeat.group) {
-    some(interest) => interest.wanted_at(repeat.cutoff, repeat.sources)
-    none => Filter.nothing()
-  }
-
+  answered = @forwarded_among(repeat.group, repeat.sources, repeat.cutoff)
   var queries = List<Query<Group, Source>>()
   for (sources, is_answered) in [(repeat.sources.difference(answered), false), (answered, true)] {
     if sources.is_empty() { continue }

@@ -133,7 +133,7 @@ fn forwarding(wanted: Filter<Int>, timing: Timing = Timing {}) -> Gateway<Text, 
 
 test "a source that's dropped is checked twice, and then cut off" {
   var gateway = forwarding(Filter.only([1, 2]))
-  check = check_query(5, Filter.only([1]))
+  check = check_query(5, Filter.only([1, 3]))
   expect gateway.hear_report(drops("news", Filter.only([1, 3])), at(10s)) == check
   expect gateway.next_tick() == at(11s) and gateway.tick(at(11s)) == [check]
   expect gateway.next_tick() == at(31.25s)
@@ -182,7 +182,7 @@ test "a copy says that it's answered, even if another departure has followed the
 test "a newly excluded source is only blocked after a check" {
   var gateway = forwarding(Filter.all_but([1]))
   query = gateway.hear_report(drops("news", Filter.only([1, 2])), at(10s))
-  expect query == check_query(5, Filter.only([2]))
+  expect query == check_query(5, Filter.only([1, 2]))
   expect gateway.filter("news", at(12s - 1us)) == Filter.all_but([1])
   expect gateway.filter("news", at(12s)) == Filter.all_but([1, 2])
 }
@@ -194,15 +194,28 @@ test "a repeated departure neither starts a check nor puts off the cut" {
   expect gateway.deadline("news", 1) == at(12s)
 }
 
-test "dropping what isn't forwarded, or is wanted in the same report, starts no check" {
+test "a crowd that leaves at once starts only one check" {
+  filter = each(Filter.only([1, 2]), Filter.all_but([1]))
+  var gateway = forwarding(filter)
+  expect gateway.hear_report(drops("news", filter), at(10s)) == check_query(5, filter)
+  for elapsed in [10s, 11s, 12s - 1us] { gateway.hear(drops("news", filter), elapsed) }
+}
+
+test "a source that isn't forwarded is checked too, which doesn't start it" {
+  var gateway = forwarding(Filter.nothing())
+  dropped = each(Filter.only([1]), Filter.everything())
+  check = check_query(5, dropped)
+  expect gateway.hear_report(drops("news", dropped), at(10s)) == check
+  expect gateway.tick(at(11s)) == [check]
+  expect gateway.interests.is_empty()
+}
+
+test "a source that's wanted in the same report isn't checked" {
   var gateway = forwarding(Filter.only([1]))
-  gateway.hear(drops("sport", Filter.everything()), 10s)
-  gateway.hear(
-    Report { group: "news", wanted: Filter.only([1]), dropped: Filter.everything() },
-    10s,
-  )
+  gateway.hear(Report { group: "news", wanted: Filter.only([1]), dropped: Filter.only([1]) }, 5s)
+  report = Report { group: "news", wanted: Filter.only([1]), dropped: Filter<Int>.everything() }
+  expect gateway.hear_report(report, at(10s)) == check_query(5, Filter.all_but([1]))
   expect gateway.deadline("news", 1) == at(280s) and gateway.groups(at(10s)) == ["news"]
-  expect gateway.interests.keys() == ["news"]
 }
 
 test "another gateway leaves the check to the querier, and counts down when it hears it" {
