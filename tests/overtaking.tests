@@ -1,5 +1,5 @@
-// Each sender's messages arrive in order here, but one sender's can overtake another's. The
-// robustness is 1, so no spare copy can hide what goes wrong.
+// One message can overtake another here. The robustness is 1, so no spare copy can hide what goes
+// wrong.
 
 import listening { Filter, Gateway, Listener, Query, Timing, draws }
 
@@ -101,4 +101,20 @@ test "a gateway that hears a check before the join that it follows still ends th
   _ = pair.second.hear_report(departure, at(10.3s))
   for query in pair.querier.tick(at(11.1s)) { pair.second.hear_query(query, at(11.1s)) }
   expect not pair.second.forwards(group, source, at(12.1s))
+}
+
+test "a feed ends though the departure overtakes the same listener's join or answer" {
+  var querier = Gateway<Int, Int>.new(1, at(0s), timing), leaver = wanting_the_source()
+  asking = if each(true, false) {
+    leaver.listen(group, Filter.only([source, source + 1]), at(10s)) else panic("it's a change")
+  } else {
+    for query in querier.tick(at(10s)) { leaver.hear_query(query, at(10s), 0) }
+    leaver.tick(at(10s))[0]
+  }
+
+  departure = leaver.leave(group, at(10.1s)) else panic("it had joined")
+  _ = querier.hear_report(departure, at(10.101s))
+  _ = querier.hear_report(asking, at(10.2s))
+  run(edit leaver, edit querier, 11s)
+  expect querier.filter(group, at(12s)) == Filter.nothing()
 }
