@@ -230,12 +230,11 @@ fn Channel.end_by(self, given_up: MonotonicTime) -> MonotonicTime {
   timeout = @latency
     + @longest(timing => timing.query_interval * timing.robustness + timing.response_time * 2)
 
-  // A gateway can't be sure to learn of a departure that overtook the same listener's join. And the
-  // copies that make up for overtaking may be the ones that are lost.
+  // The copies that make up for overtaking may be the ones that are lost.
   may_overtake = @links is :uneven | :jittery | :shuffled
-  if @links is :shuffled or (may_overtake and @loses_messages) { return given_up + timeout }
+  if may_overtake and @loses_messages { return given_up + timeout }
 
-  // If a message is lost, or a check overtakes a report, a later copy has to do.
+  // If a message is lost, or overtakes a report, a later copy has to do.
   waits = if @loses_messages { @timings[0].robustness - 1 } else { Int(may_overtake) }
   asked = given_up + (@longest(timing => timing.repeat_interval) + @lateness) * waits
 
