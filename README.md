@@ -101,7 +101,7 @@ These are claims on single calls:
 - The exact lengths of the timeouts, the schedule of queries and repeats, the lists from `groups`, freeing memory, and the formats. So is that a node doesn't ask for ticks without end, which would stop the clock in the first proof.
 - Whole channels, by simulation (tests/channel.tests), with links that are even, uneven, jittery or shuffled, and ticks that are early or late:
   - Several gateways agree on one querier, and on its timing if they start with their own.
-  - A feed ends soon after its last listener leaves, at every gateway. After a loss, a crash, or a departure that overtakes its own join, it may last until its timeout.
+  - A feed ends soon after its last listener leaves, at every gateway. That includes just after a gateway has restarted, and each loss adds a repeat interval. It may last until its timeout after a crash, or if messages are both lost and out of order.
   - Nothing wanted is cut off as listeners and gateways crash and restart, or by up to robustness − 1 lost messages in each timeout. Losses and crashes are tested apart, since a loss during a takeover can interrupt a feed.
   - Feeds come back after ticks have been minutes late.
   - Slow queries and quick reports do no harm, if everyone hears each at the same time, and the round trip is within 0.5 s.

@@ -13,6 +13,8 @@ pub type Listener<Group: Key + Copy + Owned, Source: Key + Copy + Owned> {
   repeats: Agenda<Repeat<Group, Source>>,
   // When it first changed what it wants. It may have missed the checks from before that.
   first_change: MonotonicTime,
+  // When it last sent a report, which may still be on its way.
+  last_report: MonotonicTime,
   // When to answer a general query. This is the distant future if none is waiting.
   general_answer_due: MonotonicTime,
   // The sources that the latest checks have asked about, which are all answered for together.
@@ -38,6 +40,7 @@ pub fn Listener.new(timing: Timing = Timing {}) -> Listener<Group, Source> {
     filters: Map(),
     repeats: Agenda.new(),
     first_change: MonotonicTime.distant_future(),
+    last_report: MonotonicTime.distant_past(),
     general_answer_due: MonotonicTime.distant_future(),
     checked: Map(),
     check_answer_due: MonotonicTime.distant_future(),
@@ -95,13 +98,27 @@ pub fn Listener.listen(
   if @timing.robustness > 1 {
     repeat = Repeat { group, changed: wanted.union(dropped), copies_left: @timing.robustness - 1 }
     @repeats.add(now + @timing.repeat_interval, repeat)
-  } else if now < @first_change + @timing.overtaking_limit() and not wanted.is_empty() {
-    // This report could overtake a check that came before the listener was there to hear it.
-    repeat = Repeat { group, changed: wanted, copies_left: 1 }
+  } else if @could_overtake(wanted, dropped, now) {
+    repeat = Repeat { group, changed: wanted.union(dropped), copies_left: 1 }
     @repeats.add(now + @timing.overtaking_limit(), repeat)
   }
 
+  @last_report = now
   Report { group, wanted, dropped }
+}
+
+// Whether a change could arrive before an earlier message that would then undo it. For a join,
+// that's a check that came before the listener was there to hear it. For a departure, it's one of
+// the listener's own reports.
+fn Listener.could_overtake(
+  self,
+  wanted: Filter<Source>,
+  dropped: Filter<Source>,
+  now: MonotonicTime,
+) -> Bool {
+  limit = @timing.overtaking_limit()
+  (not wanted.is_empty() and now < @first_change + limit)
+    or (not dropped.is_empty() and now < @last_report + limit)
 }
 
 pub fn Listener.leave(edit self, group: Group, now: MonotonicTime) -> Report<Group, Source>? {
@@ -192,6 +209,7 @@ pub fn Listener.tick(edit self, now: MonotonicTime) -> List<Report<Group, Source
     }
   }
 
+  if not reports.is_empty() { @last_report = now }
   reports
 }
 

@@ -52,11 +52,25 @@ test "a listener's very first joins are sent twice, even with a robustness of 1"
   expect listener.next_tick() == MonotonicTime.distant_future()
 }
 
-test "a departure is sent once with a robustness of 1, however new the listener is" {
+test "with a robustness of 1, a departure is sent twice only if it closely follows a report" {
   var listener = new_listener(Timing { robustness: 1 })
   _ = listener.listen("news", Filter.only([1]), at(0s))
-  _ = listener.leave("news", at(100ms))
   _ = listener.tick(at(250ms))
+  if each(true, false) {
+    _ = listener.listen("news", Filter.only([1, 2]), at(10s))
+  } else {
+    listener.hear_query(general_query(5, Timing { robustness: 1 }), at(10s), 0)
+    _ = listener.tick(at(10s))
+  }
+
+  (left, is_repeated) = each((10.25s - 1us, true), (10.25s, false))
+  expect listener.tick(at(left)).is_empty()
+  departure = listener.leave("news", at(left)) else panic("it had joined")
+  if is_repeated {
+    expect listener.next_tick() == at(left + 250ms)
+    expect listener.tick(at(left + 250ms)) == [departure]
+  }
+
   expect listener.next_tick() == MonotonicTime.distant_future()
 }
 
