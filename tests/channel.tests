@@ -318,7 +318,7 @@ test "what's wanted is never cut off, and what isn't ends within a check" (setup
   }
 }
 
-test "what isn't wanted ends within a check, though a gateway has just restarted" (setup: Setup) {
+fn change_filters_after_restarts(setup: Setup) {
   var channel = Channel.new(setup)
   for _ in 0..10 {
     // A restart would lose any copies that the querier has yet to send.
@@ -329,6 +329,15 @@ test "what isn't wanted ends within a check, though a gateway has just restarted
       channel.pause()
     }
   }
+}
+
+test "what isn't wanted ends within a check, though a gateway has just restarted" (setup: Setup) {
+  change_filters_after_restarts(setup)
+}
+
+test "it ends too in a run where two gateways' checks cross an answer" {
+  setup = Setup { seed: 250001, robustness: 2, links: :jittery, has_late_ticks: false }
+  change_filters_after_restarts(setup)
 }
 
 test "as many losses as the robustness allows cut off nothing, and only delay an end" (

@@ -1,6 +1,6 @@
 // When the last listener leaves, the feed has to end at every gateway, whatever the querier knew.
 
-import listening { Filter, Gateway, Listener, Report, draws }
+import listening { Check, Filter, Gateway, Listener, Query, Report, draws }
 
 const group = 7
 const source = 1
@@ -44,4 +44,23 @@ test "a feed ends if only the querier missed its listener's join" {
   departure = listener.leave(group, at(10.5s)) else panic("no change")
   send(departure, edit querier, edit second, at(10.5s))
   expect not second.forwards(group, source, at(12.5s))
+}
+
+test "a feed ends though the querier is counting down on a check that the others heard answered" {
+  var querier = Gateway<Int, Int>.new(1, at(0s)), second = Gateway<Int, Int>.new(2, at(0s))
+  for query in querier.tick(at(0s)) { second.hear_query(query, at(0s)) }
+
+  // A third gateway has just started, so it's asking too. Its check crosses a join.
+  var listener = Listener<Int, Int>.new()
+  check = Check { group, sources: Filter.only([source]), is_answered: false }
+  crossing = Query { from: 3, timing: querier.timing, check }
+  join = listener.listen(group, Filter.only([source]), at(10s)) else panic("no change")
+  _ = querier.hear_report(join, at(10s))
+  second.hear_query(crossing, at(10s))
+  querier.hear_query(crossing, at(10.1s))
+  _ = second.hear_report(join, at(10.1s))
+
+  departure = listener.leave(group, at(10.2s)) else panic("no change")
+  send(departure, edit querier, edit second, at(10.2s))
+  expect not second.forwards(group, source, at(12.2s))
 }
