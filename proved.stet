@@ -182,6 +182,39 @@ pub fn last_departure_ends_the_feed(
   sent
 }
 
+// The querier hears that a source is wanted, and then anything but a report that drops it. However
+// long that takes, and whatever other gateways ask, the next departure starts a check.
+pub fn first_departure_is_checked(
+  edit gateway: Gateway<Int, Int>,
+  report: Report<Int, Int>,
+  source: Int,
+  heard: MonotonicTime,
+  events: [(MonotonicTime, Event)],
+  departure: Report<Int, Int>,
+  left: MonotonicTime,
+) -> Query<Int, Int>? {
+  require report.wanted.has(source) and departure.group == report.group
+  require departure.dropped.has(source) and not departure.wanted.has(source)
+  proved require every entry in events {
+    not (entry.1 is :report(other) and other.group == report.group and other.dropped.has(source))
+  }
+
+  claim if gateway.is_querier(left) {
+    result is some(query) and query.asks_about(report.group, source)
+  }
+
+  _ = gateway.hear_report(report, heard)
+  for (time, event) in events {
+    match event {
+      :report(other) => _ = gateway.hear_report(other, time)
+      :query(query) => gateway.hear_query(query, time)
+      :tick => _ = gateway.tick(time)
+    }
+  }
+
+  gateway.hear_report(departure, left)
+}
+
 // Another gateway hears whatever check a departure starts. Whatever either of them knew before, the
 // feed ends there too, unless the querier was already about to cut it off.
 pub fn departure_ends_the_feed_elsewhere(

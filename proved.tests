@@ -55,6 +55,15 @@ test "the last departure ends the feed, though the next tick is very late" {
   expect sent.filter_map(query => query.check?.is_answered) == [false]
 }
 
+test "a departure is checked, though the source was about to time out" {
+  var gateway = Gateway<Int, Int>.new(1, at(0s))
+  departure = Report { group: 7, wanted: Filter<Int>.nothing(), dropped: Filter.only([1]) }
+  events = [(at(200s), Event.tick)]
+  query =
+    first_departure_is_checked(edit gateway, joining(), 1, at(0s), events, departure, at(269s))
+  expect query?.check?.sources == Filter.only([1])
+}
+
 test "a departure ends the feed at another gateway" {
   var querier = Gateway<Int, Int>.new(1, at(0s)), other = Gateway<Int, Int>.new(2, at(0s))
   _ = other.hear_report(joining(), at(0s))
