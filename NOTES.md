@@ -17,8 +17,8 @@
 ## Other rules
 - A report that excludes a source leaves its deadline alone. RFC 3376 sometimes renews it, which would break rules 3 and 4.
 - A source that's both wanted and dropped in one report counts as wanted.
-- A departure never puts a cut off, and starts no check for a source that the querier is forwarding but would end by then anyway. A source that it isn't forwarding is checked, since another gateway may be.
-- With a robustness of 1, a check is still sent twice if one of its sources was renewed in the last quarter of a repeat interval, since it could overtake that report. So is a join within a quarter of a repeat interval of the listener's first, since it could overtake a check that the listener missed, and so is a departure within that time of any of the listener's reports. A listener's copy follows a quarter of an interval later.
+- A departure never puts a cut off. The querier checks every source that's dropped, even one that it isn't forwarding, unless its own check for that source is still running and unanswered.
+- With a robustness of 1, a check is still sent twice if one of its sources was renewed in the last quarter of a repeat interval, or is already ending or ended at the querier, since it could overtake a report. So is a join within a quarter of a repeat interval of the listener's first, since it could overtake a check that the listener missed, and so is a departure within that time of any of the listener's reports. A listener's copy follows a quarter of an interval later.
 - A new gateway forwards nothing until it hears reports. It asks at once, and its first `robustness` general queries are a quarter of the query interval apart, or the response time if that's longer. If it defers before its first tick, it doesn't ask, and may wait a query interval to learn what's wanted.
 - Every gateway keeps filters and answers `forwards`, whether or not it's the querier. Choosing which one carries a feed is up to the caller.
 - Only general queries count in the election. A gateway that loses it still finishes the checks that it began.

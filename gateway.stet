@@ -12,6 +12,8 @@ pub type Gateway<Group: Key + Copy + Owned, Source: Key + Copy + Owned> {
   // The querier's timing replaces the one that the gateway started with.
   pub readonly timing: Timing,
   interests: Map<Group, Interest<Source>>,
+  // The sources that its own checks are waiting to hear about, each until its check's cutoff.
+  unanswered: Map<Group, Interest<Source>>,
   // Until this time, another gateway is the querier.
   defers_until: MonotonicTime,
   next_general_query: MonotonicTime,
@@ -42,7 +44,7 @@ pub fn Gateway.new(
   timing: Timing = Timing {},
 ) -> Gateway<Group, Source> {
   claim every group: Group, source: Source, time: MonotonicTime {
-    not result.forwards(group, source, time)
+    not result.forwards(group, source, time) and not result.is_checking(group, source, time)
   }
 
   claim result.is_querier(now) and result.next_tick() == now
@@ -52,6 +54,7 @@ pub fn Gateway.new(
     id,
     timing,
     interests: Map(),
+    unanswered: Map(),
     defers_until: MonotonicTime.distant_past(),
     next_general_query: now,
     startup_queries: timing.robustness - 1,
@@ -77,21 +80,7 @@ pub fn Gateway.deadline(self, group: Group, source: Source) -> MonotonicTime {
 pub fn Gateway.filter(self, group: Group, now: MonotonicTime) -> Filter<Source> {
   claim every source: Source { result.has(source) == @forwards(group, source, now) }
 
-  @forwarded_among(group, Filter.everything(), now)
-}
-
-fn Gateway.forwarded_among(
-  self,
-  group: Group,
-  sources: Filter<Source>,
-  time: MonotonicTime,
-) -> Filter<Source> {
-  claim every source: Source {
-    result.has(source) == (sources.has(source) and @forwards(group, source, time))
-  }
-
-  interest = @interests.get(group) else return Filter.nothing()
-  interest.wanted_at(time, sources)
+  lasting_past(@interests, group, Filter.everything(), now)
 }
 
 // When the group's filter next shrinks, if nothing more is heard and it isn't empty already.
@@ -140,13 +129,25 @@ pub fn Gateway.hear_report(
     }
   }
 
-  // The querier asks about just what's dropped, apart from what it was about to cut off anyway.
+  // The querier asks about just what's dropped, unless it's already waiting to hear about it.
   claim every group: Group, source: Source {
     is_dropped =
       group == report.group and report.dropped.has(source) and not report.wanted.has(source)
-    was_ending = now < (old self).deadline(group, source) <= now + @timing.check_timeout()
+    is_repeated = (old self).is_checking(group, source, now)
+      and not (old self).forwards(group, source, now + @timing.check_timeout())
     (result is some(query) and query.asks_about(group, source))
-      == (@is_querier(now) and is_dropped and not was_ending)
+      == (@is_querier(now) and is_dropped and not is_repeated)
+  }
+
+  // That wait starts with a check, and lasts until an answer or the check's timeout.
+  claim every group: Group, source: Source, time: MonotonicTime {
+    was = (old self).is_checking(group, source, time)
+    @is_checking(group, source, time)
+      == if result is some(query) and query.asks_about(group, source) {
+        was or time < now + @timing.check_timeout()
+      } else {
+        was and not (group == report.group and report.wanted.has(source))
+      }
   }
 
   claim if result is some(query) {
@@ -165,6 +166,9 @@ pub fn Gateway.hear_report(
   if not report.wanted.is_empty() {
     edit interest = @interests.get_or_insert(report.group, Interest.new())
     interest.extend(report.wanted, now + @timing.interest_timeout())
+    if edit @unanswered.get(report.group) is some(unanswered) {
+      unanswered.shorten(report.wanted, MonotonicTime.distant_past())
+    }
   }
 
   if report.dropped.is_empty() or not @is_querier(now) { return none }
@@ -179,15 +183,16 @@ fn Gateway.start_check(
 ) -> Query<Group, Source>? {
   cutoff = now + @timing.check_timeout()
 
-  // A source that's about to end anyway is left out, so a repeated departure starts nothing new.
-  // One that isn't forwarded here is checked, since another gateway may have heard it asked for.
-  forwarded = @forwarded_among(group, dropped, now)
-  ending = forwarded.difference(@forwarded_among(group, dropped, cutoff))
-  sources = dropped.difference(ending)
+  // A repeated departure starts nothing new. But nothing else about a source's deadline here
+  // excuses it from the check, since another gateway may have heard a report that this one didn't,
+  // or may have heard the same messages in another order.
+  outlasting = lasting_past(@interests, group, dropped, cutoff)
+  sources = outlasting.union(dropped.difference(lasting_past(@unanswered, group, dropped, now)))
   if sources.is_empty() { return none }
 
   copies_left = @copies_after_first(group, sources, now)
   if edit @interests.get(group) is some(interest) { interest.shorten(sources, cutoff) }
+  @unanswered.get_or_insert(group, Interest.new()).extend(sources, cutoff)
   if copies_left > 0 {
     repeat = Repeat { group, sources, timing: @timing, cutoff, copies_left }
     @repeats.add(now + @timing.repeat_interval, repeat)
@@ -197,7 +202,8 @@ fn Gateway.start_check(
 }
 
 // A report that has only just renewed a source may reach another gateway after the check, and undo
-// it there. So that check gets a second copy, even if the robustness allows for no losses.
+// it there. So that check gets a second copy, even if the robustness allows for no losses. So
+// does one on a source that's ending or has ended here, whose last report can't be dated.
 fn Gateway.copies_after_first(
   self,
   group: Group,
@@ -206,7 +212,9 @@ fn Gateway.copies_after_first(
 ) -> Int {
   if @timing.robustness > 1 { return @timing.robustness - 1 }
   settled = now - @timing.overtaking_limit() + @timing.interest_timeout()
-  if @forwarded_among(group, sources, settled).is_empty() { 0 } else { 1 }
+  dated = lasting_past(@interests, group, sources, now + @timing.check_timeout())
+  recent = lasting_past(@interests, group, sources, settled)
+  if recent.is_empty() and sources.difference(dated).is_empty() { 0 } else { 1 }
 }
 
 // Takes in another gateway's query. The gateway's own, if the channel echoes them, are ignored.
@@ -240,6 +248,7 @@ pub fn Gateway.hear_query(edit self, query: Query<Group, Source>, now: Monotonic
     }
 
   claim @id == old @id and identical(@repeats, old @repeats)
+  claim identical(@unanswered, old @unanswered)
   claim @timing == if query.check is none and query.from < @id { query.timing } else { old @timing }
 
   if query.from == @id { return }
@@ -281,6 +290,10 @@ pub fn Gateway.tick(edit self, now: MonotonicTime) -> List<Query<Group, Source>>
     }
   }
 
+  claim every group: Group, source: Source, time: MonotonicTime {
+    if @is_checking(group, source, time) { (old self).is_checking(group, source, time) }
+  }
+
   claim every query in result { query.check is not none or @is_querier(now) }
   claim if now >= old @next_general_query {
     result.first() is some(query)
@@ -295,6 +308,7 @@ pub fn Gateway.tick(edit self, now: MonotonicTime) -> List<Query<Group, Source>>
 
   if now >= @next_sweep {
     sweep(edit @interests, now)
+    sweep(edit @unanswered, now)
     @next_sweep = now + @timing.query_interval
   }
 
@@ -333,7 +347,7 @@ fn Gateway.repeated_checks(self, repeat: Repeat<Group, Source>) -> List<Query<Gr
     }
   }
 
-  answered = @forwarded_among(repeat.group, repeat.sources, repeat.cutoff)
+  answered = lasting_past(@interests, repeat.group, repeat.sources, repeat.cutoff)
   var queries = List<Query<Group, Source>>()
   for (sources, is_answered) in [(repeat.sources.difference(answered), false), (answered, true)] {
     if sources.is_empty() { continue }
@@ -342,6 +356,22 @@ fn Gateway.repeated_checks(self, repeat: Repeat<Group, Source>) -> List<Query<Gr
   }
 
   queries
+}
+
+// Returns those of a group's sources whose deadlines are after `time`.
+fn lasting_past<Group: Key + Copy + Owned, Source: Key + Copy + Owned>(
+  interests: Map<Group, Interest<Source>>,
+  group: Group,
+  sources: Filter<Source>,
+  time: MonotonicTime,
+) -> Filter<Source> {
+  claim every source: Source {
+    deadline = interests.get(group)?.deadline(source) else MonotonicTime.distant_past()
+    result.has(source) == (sources.has(source) and time < deadline)
+  }
+
+  interest = interests.get(group) else return Filter.nothing()
+  interest.wanted_at(time, sources)
 }
 
 fn sweep<Group: Key + Copy + Owned, Source: Key + Copy + Owned>(
@@ -359,6 +389,11 @@ fn sweep<Group: Key + Copy + Owned, Source: Key + Copy + Owned>(
 }
 
 pub spec fn Gateway.general_query_due(self) -> MonotonicTime { @next_general_query }
+
+// One of its own checks is running for this source, and no report has wanted it since that began.
+pub spec fn Gateway.is_checking(self, group: Group, source: Source, time: MonotonicTime) -> Bool {
+  time < (@unanswered.get(group)?.deadline(source) else MonotonicTime.distant_past())
+}
 
 // No check that has copies left has had an answer for this source.
 pub spec fn Gateway.has_no_answer(self, group: Group, source: Source) -> Bool {

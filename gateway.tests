@@ -161,6 +161,15 @@ test "a check that could overtake a report is sent twice, even with a robustness
   expect gateway.tick(at(10s)).is_empty()
 }
 
+test "so is a check on a source whose last report can't be dated" {
+  timing = Timing { robustness: 1 }
+  var gateway = forwarding(Filter.only([1, 2]), timing)
+  gateway.hear_query(Query { ..check_query(6, Filter.only([2])), timing }, at(10s))
+  dropped = drops("news", Filter.only([1, each(2, 3)]))
+  check = gateway.hear_report(dropped, at(10s)) else panic("no check")
+  expect gateway.tick(at(11s)) == [check]
+}
+
 test "an answer keeps a source, and the check's next copy says so" {
   var gateway = forwarding(Filter.everything())
   _ = gateway.hear_report(drops("news", Filter.everything()), at(10s))
@@ -196,9 +205,10 @@ test "a repeated departure neither starts a check nor puts off the cut" {
 
 test "a crowd that leaves at once starts only one check" {
   filter = each(Filter.only([1, 2]), Filter.all_but([1]))
-  var gateway = forwarding(filter)
+  var gateway = forwarding(each(filter, Filter.nothing()))
   expect gateway.hear_report(drops("news", filter), at(10s)) == check_query(5, filter)
   for elapsed in [10s, 11s, 12s - 1us] { gateway.hear(drops("news", filter), elapsed) }
+  expect gateway.hear_report(drops("news", filter), at(12s)) == check_query(5, filter)
 }
 
 test "a source that isn't forwarded is checked too, which doesn't start it" {
@@ -208,6 +218,8 @@ test "a source that isn't forwarded is checked too, which doesn't start it" {
   expect gateway.hear_report(drops("news", dropped), at(10s)) == check
   expect gateway.tick(at(11s)) == [check]
   expect gateway.interests.is_empty()
+  _ = gateway.tick(at(125s))
+  expect gateway.unanswered.is_empty()
 }
 
 test "a source that's wanted in the same report isn't checked" {

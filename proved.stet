@@ -205,6 +205,8 @@ pub fn first_departure_is_checked(
 
   _ = gateway.hear_report(report, heard)
   for (time, event) in events {
+    invariant not gateway.is_checking(report.group, source, left)
+
     match event {
       :report(other) => _ = gateway.hear_report(other, time)
       :query(query) => gateway.hear_query(query, time)
@@ -216,7 +218,7 @@ pub fn first_departure_is_checked(
 }
 
 // Another gateway hears whatever check a departure starts. Whatever either of them knew before, the
-// feed ends there too, unless the querier was already about to cut it off.
+// feed ends there too, unless the querier's own check for it is already running and unanswered.
 pub fn departure_ends_the_feed_elsewhere(
   edit querier: Gateway<Int, Int>,
   edit other: Gateway<Int, Int>,
@@ -227,13 +229,12 @@ pub fn departure_ends_the_feed_elsewhere(
 ) {
   spec group = departure.group
   spec timeout = old querier.timing.check_timeout()
-  spec was_ending = (old querier).forwards(group, source, heard)
-    and not (old querier).forwards(group, source, heard + timeout)
 
   require querier.is_querier(heard) and other.id != querier.id
   require departure.dropped.has(source) and not departure.wanted.has(source)
 
-  claim was_ending or not other.forwards(group, source, check_heard + timeout)
+  claim (old querier).is_checking(group, source, heard)
+    or not other.forwards(group, source, check_heard + timeout)
 
   if querier.hear_report(departure, heard) is some(check) { other.hear_query(check, check_heard) }
 }
