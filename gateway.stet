@@ -294,7 +294,10 @@ pub fn Gateway.tick(edit self, now: MonotonicTime) -> List<Query<Group, Source>>
     if @is_checking(group, source, time) { (old self).is_checking(group, source, time) }
   }
 
-  claim every query in result { query.check is not none or @is_querier(now) }
+  claim every query in result {
+    query.from == @id and (query.check is not none or @is_querier(now))
+  }
+
   claim if now >= old @next_general_query {
     result.first() is some(query)
       and query.check is none
@@ -336,7 +339,7 @@ pub fn Gateway.tick(edit self, now: MonotonicTime) -> List<Query<Group, Source>>
 
 // Splits a check into the sources that nobody has answered for yet, and the rest.
 fn Gateway.repeated_checks(self, repeat: Repeat<Group, Source>) -> List<Query<Group, Source>> {
-  claim every query in result { query.check is not none }
+  claim every query in result { query.from == @id and query.check is not none }
   claim every query in result {
     every group: Group, source: Source {
       if says_answered(query, group, source) {

@@ -122,6 +122,18 @@ fn Listener.could_overtake(
 }
 
 pub fn Listener.leave(edit self, group: Group, now: MonotonicTime) -> Report<Group, Source>? {
+  claim every other: Group, source: Source {
+    @wants(other, source) == (other != group and (old self).wants(other, source))
+  }
+
+  claim every source: Source {
+    (result is some(report) and report.group == group and report.dropped.has(source))
+      == (old self).wants(group, source)
+  }
+
+  claim if result is some(report) { @is_truthful(report) }
+  claim @keeps_promises(old self)
+
   @listen(group, Filter.nothing(), now)
 }
 
