@@ -183,11 +183,12 @@ fn Gateway.start_check(
 ) -> Query<Group, Source>? {
   cutoff = now + @timing.check_timeout()
 
-  // A repeated departure starts nothing new. But nothing else about a source's deadline here
-  // excuses it from the check, since another gateway may have heard a report that this one didn't,
-  // or may have heard the same messages in another order.
-  outlasting = lasting_past(@interests, group, dropped, cutoff)
-  sources = outlasting.union(dropped.difference(lasting_past(@unanswered, group, dropped, now)))
+  // A source that's ending or has ended here is checked too, since another gateway may have heard a
+  // report that this one didn't, or heard it later. Only a repeated departure starts nothing new.
+  unchecked = dropped.difference(lasting_past(@unanswered, group, dropped, now))
+
+  // A check that began under a slower timing doesn't count, if it would end after this one.
+  sources = unchecked.union(lasting_past(@interests, group, dropped, cutoff))
   if sources.is_empty() { return none }
 
   copies_left = @copies_after_first(group, sources, now)

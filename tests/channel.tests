@@ -240,9 +240,8 @@ fn Channel.end_by(self, given_up: MonotonicTime) -> MonotonicTime {
 
   checked = asked + @latency * 2 + @longest(timing => timing.repeat_interval * timing.robustness)
 
-  // Nobody hears of a listener's crash, and after a gateway's there may be nobody to ask. An answer
-  // that's minutes late is as good as lost: the querier may have cut off a source that another
-  // gateway still forwards, and then it has nothing to check when that listener leaves.
+  // Nobody hears of a listener's crash, and after a gateway's there may be nobody to ask. A copy
+  // that's minutes late is as good as lost.
   upset = max(@last_crash, @stalls_until)
   min(max(checked, upset + timeout * 2), given_up + timeout)
 }
