@@ -39,7 +39,7 @@ fn main() {
 ```
 
 ## Using it
-The package does no input or output, and reads no clock. Send whatever a call returns to everyone on the channel, pass in what arrives, and call `tick` at the time that `next_tick()` gives, which any editing call may change.
+The package does no input or output, and reads no clock. Send whatever a call returns to everyone on the channel, pass in what arrives, and call `tick` at the time that `next_tick()` gives, which any editing call may change. Give every node the same timing, and tick a new gateway before you pass it anything, or a wanted feed may pause for minutes (NOTES.md).
 
 | Listener | |
 |-|-|
@@ -74,7 +74,7 @@ Messages may arrive in any order, if each takes under a quarter of the repeat in
 
 Nothing is authenticated, and memory grows with what's reported, so on a channel that you don't trust, screen messages before you pass them in.
 
-`forwards` takes two hash lookups, or about 70 ns among a million groups (bench/main.stet). A message with an include list costs time in proportion to that list, and one with an exclude list also walks its group's listed sources.
+`forwards` takes two hash lookups, or about 70 to 110 ns among a million groups (bench/main.stet). A message with an include list costs time in proportion to that list, and one with an exclude list also walks its group's listed sources. So does each call of `filter` or `next_expiry`.
 
 ## What's proved
 These are proved with Ints for groups and sources.
@@ -88,6 +88,7 @@ These are proved with Ints for groups and sources.
 These are in proved.stet:
 - **Interest ends at exactly its timeout,** if no earlier report gave that source longer, no later one wants or drops it, and no check names it, whatever other messages and ticks come between.
 - **The last departure ends a feed** at the querier, within the check's timeout, if no later report wants it. However late the ticks are, no copy of the check says that it's answered, unless an earlier check that was answered still has copies to send.
+- **A departure is checked.** The querier checks every source that's dropped, even one that it isn't forwarding, unless its own check for that source is still running and unanswered. Any other gateway that hears the check ends the feed within the check's timeout, if no report renews it. That a feed still ends when a stale report arrives after the check is only tested.
 - From any state of the querier and a listener, a single departure costs a source no time, or it's renewed in full before it ends. From any state of a gateway, the answers to a general query unblock all that's wanted.
 - `filter` agrees with `forwards`, and holds until `next_expiry` if nothing more is heard.
 
@@ -101,8 +102,8 @@ These are claims on single calls:
 - The exact lengths of the timeouts, the schedule of queries and repeats, the lists from `groups`, freeing memory, and the formats. So is that a node doesn't ask for ticks without end, which would stop the clock in the first proof.
 - Whole channels, by simulation (tests/channel.tests), with links that are even, uneven, jittery or shuffled, and ticks that are early or late:
   - Several gateways agree on one querier, and on its timing if they start with their own.
-  - A feed ends soon after its last listener leaves, at every gateway. That includes just after a gateway has restarted, and each loss adds a repeat interval. It may last until its timeout after a crash, or if messages are both lost and out of order.
-  - Nothing wanted is cut off as listeners and gateways crash and restart, or by up to robustness − 1 lost messages in each timeout. Losses and crashes are tested apart, since a loss during a takeover can interrupt a feed.
+  - A feed ends soon after its last listener leaves, at every gateway. That includes just after a gateway has restarted, and each loss adds a repeat interval. It may last until its timeout after a crash, while ticks are minutes late, or if messages are both lost and out of order.
+  - Nothing wanted is cut off as listeners and gateways crash and restart, or by up to robustness − 1 lost messages in each timeout. Losses and crashes are tested apart, since a loss during a takeover can pause a feed for about a query interval.
   - Feeds come back after ticks have been minutes late.
   - Slow queries and quick reports do no harm, if everyone hears each at the same time, and the round trip is within 0.5 s.
 
