@@ -1,0 +1,59 @@
+// At most one timer for each name. Unlike an Agenda's items, they can be moved and canceled.
+
+import sorted { SortedMap }
+
+pub type Timers<Name: Key + Copy + Owned> {
+  slots: Map<Name, Slot>,
+  queue: SortedMap<Slot, Name>,
+  next_serial: Int,
+}
+
+// When a timer is due, and a serial number to break ties, since names needn't have an order.
+type Slot = (MonotonicTime, Int)
+
+pub fn Timers.new() -> Timers<Name> {
+  Timers { slots: Map(), queue: SortedMap.new(), next_serial: 0 }
+}
+
+pub fn Timers.is_due(self, name: Name, time: MonotonicTime) -> Bool {
+  @slots.get(name) is some(slot) and slot.0 <= time
+}
+
+pub fn Timers.set(edit self, name: Name, due: MonotonicTime) {
+  if @slots.get(name) is some(slot) {
+    if slot.0 == due { return }
+    _ = @queue.remove(slot)
+  }
+
+  @slots[name] = (due, @next_serial)
+  _ = @queue.put((due, @next_serial), name)
+  @next_serial += 1
+}
+
+// Sets a timer, unless it's due by then already.
+pub fn Timers.bring_forward(edit self, name: Name, due: MonotonicTime) {
+  if not @is_due(name, due) { @set(name, due) }
+}
+
+pub fn Timers.cancel(edit self, name: Name) {
+  if @slots.swap_remove(name) is some(slot) { _ = @queue.remove(slot) }
+}
+
+pub fn Timers.names(self) -> List<Name> { @slots.keys() }
+
+// Returns the distant future if no timer is set.
+pub fn Timers.next_due(self) -> MonotonicTime {
+  first = @queue.first() else return MonotonicTime.distant_future()
+  first.key.0
+}
+
+// The timers that are due, soonest first. They stay due until they're moved or canceled.
+pub fn Timers.due_by(self, now: MonotonicTime) -> List<Name> {
+  var names = List<Name>()
+  for entry in @queue.iter() {
+    if now < entry.key.0 { break }
+    names.push(entry.value)
+  }
+
+  names
+}
