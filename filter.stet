@@ -74,6 +74,25 @@ pub fn Filter.union(take self, other: Filter<Source>) -> Filter<Source> {
   }
 }
 
+// Adds and removes sources in place. With include lists, it takes time in proportion to those two,
+// however long this filter is. A source that's in both counts as added.
+pub fn Filter.update(edit self, added: Filter<Source>, removed: Filter<Source>) {
+  claim every source: Source {
+    @has(source) == (added.has(source) or ((old self).has(source) and not removed.has(source)))
+  }
+
+  // Unlike `difference`, `union` doesn't copy its list.
+  lacking = replace(edit self, Filter.nothing()).complement().union(removed)
+  self = lacking.complement().union(added)
+}
+
+fn Filter.complement(take self) -> Filter<Source> {
+  match take self {
+    :include(sources) => :exclude(sources)
+    :exclude(sources) => :include(sources)
+  }
+}
+
 // Walks the smaller set, so that a question about one source is cheap however long a list is.
 fn common<Source: Key + Copy + Owned>(a: Set<Source>, b: Set<Source>) -> Set<Source> {
   if a.size <= b.size { a.intersection(b) } else { b.intersection(a) }

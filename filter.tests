@@ -21,3 +21,10 @@ test "filters combine as sets do" {
     }
   }
 }
+
+test "an update in place takes some sources out, and then puts others in" {
+  (before, added, removed) = (each(small_filters()), each(small_filters()), each(small_filters()))
+  var filter = copy before
+  filter.update(added, removed)
+  expect filter == before.difference(removed).union(added)
+}

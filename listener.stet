@@ -2,6 +2,7 @@
 // queries after a random delay.
 
 import ./agenda { Agenda }
+import ./feeds { Change, Feeds }
 import ./filter { Filter }
 import ./message { Query, Report }
 import ./timing { Draw, Timing, random_delay }
@@ -9,7 +10,7 @@ import ./timing { Draw, Timing, random_delay }
 pub type Listener<Group: Key + Copy + Owned, Source: Key + Copy + Owned> {
   // The querier's timing replaces the one that the listener started with.
   pub readonly timing: Timing,
-  filters: Map<Group, Filter<Source>>,
+  filters: Feeds<Group, Source>,
   repeats: Agenda<Repeat<Group, Source>>,
   // When it first changed what it wants. It may have missed the checks from before that.
   first_change: MonotonicTime,
@@ -49,7 +50,7 @@ pub fn Listener.new(timing: Timing = Timing {}) -> Listener<Group, Source> {
 }
 
 pub fn Listener.wants(self, group: Group, source: Source) -> Bool {
-  @filters.get(group) is some(filter) and filter.has(source)
+  feeds.has(@filters, group, source)
 }
 
 pub fn Listener.filter(self, group: Group) -> Filter<Source> {
@@ -94,6 +95,56 @@ pub fn Listener.listen(
   if wanted.is_empty() and dropped.is_empty() { return none }
 
   if filter.is_empty() { @filters.swap_remove(group) } else { @filters[group] = filter }
+  @announce(group, wanted, dropped, now)
+}
+
+// Does what `listen` would with the filter that this change leads to, without walking that filter.
+internal fn Listener.apply(
+  edit self,
+  change: Change<Group, Source>,
+  now: MonotonicTime,
+) -> Report<Group, Source>? {
+  claim every group: Group, source: Source {
+    was_wanted = (old self).wants(group, source)
+    @wants(group, source)
+      == if group == change.group {
+        change.started.has(source) or (was_wanted and not change.stopped.has(source))
+      } else {
+        was_wanted
+      }
+  }
+
+  // The report names exactly the sources that changed.
+  claim every source: Source {
+    was_wanted = (old self).wants(change.group, source)
+    is_wanted = @wants(change.group, source)
+    if result is some(report) {
+      report.group == change.group
+        and report.wanted.has(source) == (is_wanted and not was_wanted)
+        and report.dropped.has(source) == (was_wanted and not is_wanted)
+    } else {
+      is_wanted == was_wanted
+    }
+  }
+
+  claim @keeps_promises(old self) and @timing == old @timing
+
+  wanted = change.started.difference(@wanted_among(change.group, change.started))
+  dropped = @wanted_among(change.group, change.stopped).difference(change.started)
+  if wanted.is_empty() and dropped.is_empty() { return none }
+
+  feeds.apply(edit @filters, change)
+  @announce(change.group, wanted, dropped, now)
+}
+
+// Returns the report of a change, and plans its copies.
+fn Listener.announce(
+  edit self,
+  group: Group,
+  take wanted: Filter<Source>,
+  take dropped: Filter<Source>,
+  now: MonotonicTime,
+) -> Report<Group, Source> {
   @first_change = min(@first_change, now)
   if @timing.robustness > 1 {
     repeat = Repeat { group, changed: wanted.union(dropped), copies_left: @timing.robustness - 1 }
@@ -289,8 +340,7 @@ fn Listener.wanted_among(self, group: Group, sources: Filter<Source>) -> Filter<
     result.has(source) == (sources.has(source) and @wants(group, source))
   }
 
-  filter = @filters.get(group) else return Filter.nothing()
-  sources.intersection(filter)
+  feeds.among(@filters, group, sources)
 }
 
 // The report asks for nothing that the listener doesn't want, and drops nothing that it does.

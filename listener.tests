@@ -219,3 +219,19 @@ test "a listener doesn't adopt the timing of a check" {
   _ = listener.listen("sport", Filter.everything(), at(10s))
   expect listener.next_tick() == at(11s)
 }
+
+type Named = Int where 0 <= it <= 2
+data Step { started: Filter<Named>, stopped: Filter<Named>, pause: u8 }
+
+test "applying a change sends just what listening to its result would" (steps: List<Step>) {
+  var patched = Listener<Text, Named>.new(Timing { robustness: each(1, 2) })
+  var replaced = copy patched, now = at(0s)
+  for step in steps {
+    now += Int(step.pause) * 5ms
+    filter = replaced.filter("news").difference(step.stopped).union(step.started)
+    change = Change { group: "news", started: step.started, stopped: step.stopped }
+    expect patched.apply(change, now) == replaced.listen("news", filter, now)
+    expect patched.filter("news") == filter and patched.groups() == replaced.groups()
+    expect patched.tick(now) == replaced.tick(now) and patched.next_tick() == replaced.next_tick()
+  }
+}

@@ -1,0 +1,54 @@
+// A filter for each group, and the changes that keep one up to date.
+
+import ./filter { Filter }
+
+// A group with an empty filter is left out.
+pub type Feeds<Group: Key + Copy + Owned, Source: Key + Copy + Owned> = Map<Group, Filter<Source>>
+
+// The sources of a group that have started being forwarded, and those that have stopped.
+pub data Change<Group: Key + Copy + Owned, Source: Key + Copy + Owned> {
+  group: Group,
+  started: Filter<Source>,
+  stopped: Filter<Source>,
+}
+
+pub fn has<Group: Key + Copy + Owned, Source: Key + Copy + Owned>(
+  feeds: Feeds<Group, Source>,
+  group: Group,
+  source: Source,
+) -> Bool {
+  feeds.get(group) is some(filter) and filter.has(source)
+}
+
+// Returns those of the given sources that the group has.
+pub fn among<Group: Key + Copy + Owned, Source: Key + Copy + Owned>(
+  feeds: Feeds<Group, Source>,
+  group: Group,
+  sources: Filter<Source>,
+) -> Filter<Source> {
+  claim every source: Source {
+    result.has(source) == (sources.has(source) and has(feeds, group, source))
+  }
+
+  filter = feeds.get(group) else return Filter.nothing()
+  sources.intersection(filter)
+}
+
+pub fn apply<Group: Key + Copy + Owned, Source: Key + Copy + Owned>(
+  edit feeds: Feeds<Group, Source>,
+  change: Change<Group, Source>,
+) {
+  claim every group: Group, source: Source {
+    was = has(old feeds, group, source)
+    has(feeds, group, source)
+      == if group == change.group {
+        change.started.has(source) or (was and not change.stopped.has(source))
+      } else {
+        was
+      }
+  }
+
+  edit filter = feeds.get_or_insert(change.group, Filter.nothing())
+  filter.update(change.started, change.stopped)
+  if filter.is_empty() { feeds.swap_remove(change.group) }
+}
