@@ -2,18 +2,20 @@
 // and does the asking unless a gateway with a lower id does.
 
 import ./agenda { Agenda }
+import ./feeds { Change }
 import ./filter { Filter }
-import ./interest { Interest }
+import ./interest { Interest, Interests, deadline_in, lasting_past }
 import ./message { Check, GatewayId, Query, Report }
 import ./timing { Timing }
+import ./watch { Watch }
 
 pub type Gateway<Group: Key + Copy + Owned, Source: Key + Copy + Owned> {
   pub readonly id: GatewayId,
   // The querier's timing replaces the one that the gateway started with.
   pub readonly timing: Timing,
-  interests: Map<Group, Interest<Source>>,
+  interests: Interests<Group, Source>,
   // The sources that its own checks are waiting to hear about, each until its check's cutoff.
-  unanswered: Map<Group, Interest<Source>>,
+  unanswered: Interests<Group, Source>,
   // Until this time, another gateway is the querier.
   defers_until: MonotonicTime,
   next_general_query: MonotonicTime,
@@ -22,6 +24,8 @@ pub type Gateway<Group: Key + Copy + Owned, Source: Key + Copy + Owned> {
   repeats: Agenda<Repeat<Group, Source>>,
   // When to free what has ended. No answer depends on this being done in time.
   next_sweep: MonotonicTime,
+  // What the caller has been told is forwarded.
+  internal readonly watch: Watch<Group, Source>,
 }
   claim @next_general_query >= @defers_until
 
@@ -60,6 +64,7 @@ pub fn Gateway.new(
     startup_queries: timing.robustness - 1,
     repeats: Agenda.new(),
     next_sweep: now + timing.query_interval,
+    watch: Watch.new(now),
   }
 }
 
@@ -72,8 +77,7 @@ pub fn Gateway.forwards(self, group: Group, source: Source, now: MonotonicTime) 
 
 // When forwarding stops, if nothing more is heard. It's in the past for a source that's unwanted.
 pub fn Gateway.deadline(self, group: Group, source: Source) -> MonotonicTime {
-  interest = @interests.get(group) else return MonotonicTime.distant_past()
-  interest.deadline(source)
+  deadline_in(@interests, group, source)
 }
 
 // All that's forwarded for a group, which is what the gateway needs from upstream.
@@ -100,6 +104,16 @@ pub fn Gateway.groups(self, now: MonotonicTime) -> List<Group> {
     if interest.has_ended(now) { none } else { copy group }
   })
 }
+
+// Returns what has changed since this was last called, or since the gateway began. Each group that
+// differs comes once, in no particular order.
+pub fn Gateway.take_changes(edit self, now: MonotonicTime) -> List<Change<Group, Source>> {
+  @watch.take_changes(@interests, now)
+}
+
+// When to call `take_changes` next, which may be early but is never late. Ask again after each call
+// that edits the gateway.
+pub fn Gateway.next_change(self) -> MonotonicTime { @watch.next_due() }
 
 // Takes in a listener's report. If it drops any sources, the querier returns a check for the caller
 // to send, and cuts them off unless somebody answers.
@@ -166,6 +180,7 @@ pub fn Gateway.hear_report(
   if not report.wanted.is_empty() {
     edit interest = @interests.get_or_insert(report.group, Interest.new())
     interest.extend(report.wanted, now + @timing.interest_timeout())
+    @watch.note(report.group, report.wanted, now)
     if edit @unanswered.get(report.group) is some(unanswered) {
       unanswered.shorten(report.wanted, MonotonicTime.distant_past())
     }
@@ -192,7 +207,11 @@ fn Gateway.start_check(
   if sources.is_empty() { return none }
 
   copies_left = @copies_after_first(group, sources, now)
-  if edit @interests.get(group) is some(interest) { interest.shorten(sources, cutoff) }
+  if edit @interests.get(group) is some(interest) {
+    interest.shorten(sources, cutoff)
+    @watch.note(group, sources, cutoff)
+  }
+
   @unanswered.get_or_insert(group, Interest.new()).extend(sources, cutoff)
   if copies_left > 0 {
     repeat = Repeat { group, sources, timing: @timing, cutoff, copies_left }
@@ -255,7 +274,9 @@ pub fn Gateway.hear_query(edit self, query: Query<Group, Source>, now: Monotonic
   if query.from == @id { return }
   if query.check is some(check) {
     if not check.is_answered and edit @interests.get(check.group) is some(interest) {
-      interest.shorten(check.sources, now + query.timing.check_timeout())
+      cutoff = now + query.timing.check_timeout()
+      interest.shorten(check.sources, cutoff)
+      @watch.note(check.group, check.sources, cutoff)
     }
 
     return
@@ -313,6 +334,7 @@ pub fn Gateway.tick(edit self, now: MonotonicTime) -> List<Query<Group, Source>>
   if now >= @next_sweep {
     sweep(edit @interests, now)
     sweep(edit @unanswered, now)
+    @watch.sweep(@interests, now)
     @next_sweep = now + @timing.query_interval
   }
 
@@ -362,24 +384,8 @@ fn Gateway.repeated_checks(self, repeat: Repeat<Group, Source>) -> List<Query<Gr
   queries
 }
 
-// Returns those of a group's sources whose deadlines are after `time`.
-fn lasting_past<Group: Key + Copy + Owned, Source: Key + Copy + Owned>(
-  interests: Map<Group, Interest<Source>>,
-  group: Group,
-  sources: Filter<Source>,
-  time: MonotonicTime,
-) -> Filter<Source> {
-  claim every source: Source {
-    deadline = interests.get(group)?.deadline(source) else MonotonicTime.distant_past()
-    result.has(source) == (sources.has(source) and time < deadline)
-  }
-
-  interest = interests.get(group) else return Filter.nothing()
-  interest.wanted_at(time, sources)
-}
-
 fn sweep<Group: Key + Copy + Owned, Source: Key + Copy + Owned>(
-  edit interests: Map<Group, Interest<Source>>,
+  edit interests: Interests<Group, Source>,
   now: MonotonicTime,
 ) {
   claim every group: Group, source: Source {

@@ -1,3 +1,4 @@
+import ./feeds { Change }
 import ./filter { Filter }
 import ./message { Check, GatewayId, Query, Report }
 import ./timing { Timing }
@@ -24,4 +25,12 @@ pub fn check_query(
   is_answered: Bool = false,
 ) -> Query<Text, Int> {
   Query { from, timing: Timing {}, check: Check { group: "news", sources, is_answered } }
+}
+
+pub fn starts(group: Str, take started: Filter<Int>) -> Change<Text, Int> {
+  Change { group, started, stopped: Filter.nothing() }
+}
+
+pub fn stops(group: Str, take stopped: Filter<Int>) -> Change<Text, Int> {
+  Change { group, started: Filter.nothing(), stopped }
 }

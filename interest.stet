@@ -8,8 +8,8 @@
 import ./filter { Filter }
 
 pub type Interest<Source: Key + Copy + Owned> {
-  listed: Map<Source, MonotonicTime>,
-  unlisted: MonotonicTime,
+  pub readonly listed: Map<Source, MonotonicTime>,
+  pub readonly unlisted: MonotonicTime,
 }
 
 pub fn Interest.new() -> Interest<Source> {
@@ -137,4 +137,32 @@ pub fn Interest.has_ended(self, now: MonotonicTime) -> Bool {
   }
 
   @unlisted <= now and @listed.all((_, deadline) => deadline <= now)
+}
+
+pub type Interests<Group: Key + Copy + Owned, Source: Key + Copy + Owned> =
+  Map<Group, Interest<Source>>
+
+pub fn deadline_in<Group: Key + Copy + Owned, Source: Key + Copy + Owned>(
+  interests: Interests<Group, Source>,
+  group: Group,
+  source: Source,
+) -> MonotonicTime {
+  interest = interests.get(group) else return MonotonicTime.distant_past()
+  interest.deadline(source)
+}
+
+// Returns those of a group's sources whose deadlines are after `time`.
+pub fn lasting_past<Group: Key + Copy + Owned, Source: Key + Copy + Owned>(
+  interests: Interests<Group, Source>,
+  group: Group,
+  sources: Filter<Source>,
+  time: MonotonicTime,
+) -> Filter<Source> {
+  claim every source: Source {
+    deadline = interests.get(group)?.deadline(source) else MonotonicTime.distant_past()
+    result.has(source) == (sources.has(source) and time < deadline)
+  }
+
+  interest = interests.get(group) else return Filter.nothing()
+  interest.wanted_at(time, sources)
 }

@@ -8,6 +8,7 @@ pub module
 
 must only panic explicitly
 
+import ./feeds
 import ./filter
 import ./gateway
 import ./listener
@@ -23,6 +24,7 @@ pub type Gateway<Group: Key + Copy + Owned, Source: Key + Copy + Owned> =
   gateway.Gateway<Group, Source>
 
 pub type Filter<Source: Key + Copy + Owned> = filter.Filter<Source>
+pub type Change<Group: Key + Copy + Owned, Source: Key + Copy + Owned> = feeds.Change<Group, Source>
 
 pub type Report<Group: Key + Copy + Owned, Source: Key + Copy + Owned> =
   message.Report<Group, Source>
