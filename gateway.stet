@@ -13,7 +13,7 @@ pub type Gateway<Group: Key + Copy + Owned, Source: Key + Copy + Owned> {
   pub readonly id: GatewayId,
   // The querier's timing replaces the one that the gateway started with.
   pub readonly timing: Timing,
-  interests: Interests<Group, Source>,
+  internal readonly interests: Interests<Group, Source>,
   // The sources that its own checks are waiting to hear about, each until its check's cutoff.
   unanswered: Interests<Group, Source>,
   // Until this time, another gateway is the querier.

@@ -2,7 +2,8 @@
 // feed only while somebody behind it cares.
 //
 // A Listener and a Gateway do no input or output. The caller passes in each message and the time,
-// sends whatever is returned to everyone on the channel, and calls `tick` when `next_tick` says.
+// sends whatever is returned to everyone on the channel, and calls `tick` when `next_tick` says. A
+// Relay works in the same way, as a Gateway on several channels and a Listener on the one above.
 
 pub module
 
@@ -13,6 +14,7 @@ import ./filter
 import ./gateway
 import ./listener
 import ./message
+import ./relay
 import ./timing
 
 pub type Robustness = timing.Robustness
@@ -22,6 +24,14 @@ pub type Listener<Group: Key + Copy + Owned, Source: Key + Copy + Owned> =
 
 pub type Gateway<Group: Key + Copy + Owned, Source: Key + Copy + Owned> =
   gateway.Gateway<Group, Source>
+
+pub type Relay<Channel: Key + Copy + Owned, Group: Key + Copy + Owned, Source: Key + Copy + Owned> =
+  relay.Relay<Channel, Group, Source>
+
+pub type Outgoing<Channel: Key + Copy + Owned, Group: Key + Copy + Owned, Source: Key + Copy + Owned> =
+  relay.Outgoing<Channel, Group, Source>
+
+pub type RelayError = relay.RelayError
 
 pub type Filter<Source: Key + Copy + Owned> = filter.Filter<Source>
 pub type Change<Group: Key + Copy + Owned, Source: Key + Copy + Owned> = feeds.Change<Group, Source>

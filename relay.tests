@@ -1,0 +1,139 @@
+import ./filter { Filter }
+import ./helpers { at, check_query, drops, general_query, wants }
+import ./timing { draws }
+
+type Sent = Outgoing<Text, Text, Int>
+
+// A relay with channels A and B, and what it has sent, each with its time.
+type Rig {
+  relay: Relay<Text, Text, Int>,
+  reports: List<(Duration, Report<Text, Int>)> = [],
+  queries: List<(Duration, Text, Query<Text, Int>)> = [],
+}
+
+fn Rig.new() -> Rig {
+  var relay = Relay<Text, Text, Int>.new()
+  for channel in ["A", "B"] { relay.add_channel(channel, 5, at(0s)) }
+  Rig { relay }
+}
+
+fn Rig.record(edit self, sent: [Sent], elapsed: Duration) {
+  for message in sent {
+    match message {
+      :upstream(report) => @reports.push((elapsed, report))
+      :downstream(channel, query) => @queries.push((elapsed, channel, query))
+    }
+  }
+}
+
+// Ticks the relay whenever it asks.
+fn Rig.wait_until(edit self, elapsed: Duration) {
+  while @relay.next_tick() <= at(elapsed) {
+    now = @relay.next_tick()
+    @record(@relay.tick(now), now - at(0s))
+  }
+}
+
+fn Rig.hear(
+  edit self,
+  channel: Str,
+  report: Report<Text, Int>,
+  elapsed: Duration,
+) -> ignorable List<Sent> {
+  @wait_until(elapsed)
+  sent = @relay.hear_report(channel, report, at(elapsed))
+  @record(sent, elapsed)
+  sent
+}
+
+fn Rig.route(self, source: Int, elapsed: Duration) -> List<Text> {
+  @relay.forwards_to("news", source, at(elapsed)).sorted()
+}
+
+fn Rig.departures(self) -> List<(Duration, Report<Text, Int>)> {
+  @reports.filter(((_, report)) => not report.dropped.is_empty())
+}
+
+fn join(sources: [Int]) -> Report<Text, Int> { wants("news", Filter.only(sources)) }
+
+fn departure(sources: [Int]) -> Report<Text, Int> { drops("news", Filter.only(sources)) }
+
+test "upstream hears of a source's first channel at once, and of its last after the check" {
+  var rig = Rig.new()
+  expect rig.hear("A", join([1, 2]), 1s) == [:upstream(join([1, 2]))]
+  expect rig.hear("B", join([2, 3]), 5s) == [:upstream(join([3]))]
+  expect rig.route(1, 5s) == ["A"] and rig.route(2, 5s) == ["A", "B"]
+  expect rig.route(4, 5s).is_empty()
+
+  rig.hear("A", departure([1, 2]), 10s)
+  rig.wait_until(30s)
+  check = check_query(5, Filter.only([1, 2]))
+  expect rig.queries.filter(sent => sent.0 > 0s) == [(10s, "A", check), (11s, "A", check)]
+  expect rig.departures() == [(12s, departure([1])), (13s, departure([1]))]
+}
+
+test "a late tick doesn't answer for a source that has ended" {
+  var rig = Rig.new()
+  rig.hear("A", join([1]), 1s)
+  rig.hear("B", join([2]), 100s)
+  rig.wait_until(270s)
+  rig.relay.hear_upstream_query(general_query(1), at(270s), each(0, draws - 1))
+  expect rig.route(1, 271s - 1us) == ["A"] and rig.route(1, 271s).is_empty()
+  expect rig.relay.tick(at(290s)).filter(message => message is :upstream(_))
+    == [:upstream(departure([1])), :upstream(join([2]))]
+  expect rig.route(1, 290s).is_empty()
+}
+
+test "a late tick doesn't drop a source that has ended and been wanted again" {
+  var rig = Rig.new()
+  rig.hear("A", join([1]), 1s)
+  rig.wait_until(270s)
+  channel = each("A", "B")
+  expect rig.relay.hear_report(channel, join([1]), at(275s)).is_empty()
+  expect rig.relay.tick(at(276s)).is_empty() and rig.route(1, 276s) == [channel]
+  rig.wait_until(545s)
+  expect rig.departures() == [(545s, departure([1]))]
+}
+
+test "each channel has its own election and timing" {
+  var rig = Rig.new()
+  quick = Timing { query_interval: 20s, response_time: 2s }
+  rig.wait_until(1s)
+  rig.relay.hear_upstream_query(general_query(1), at(1s), 0)
+  rig.relay.hear_query("A", general_query(2, quick), at(1s))
+  rig.hear("A", join([1]), 2s)
+  rig.hear("B", join([2]), 2s)
+  gateway = rig.relay.gateway("A") else panic("it was added")
+  expect not gateway.is_querier(at(42s - 1us)) and gateway.is_querier(at(42s))
+  expect rig.route(1, 2s) == ["A"] and rig.relay.listener().timing == Timing {}
+
+  rig.wait_until(272s)
+  query = general_query(5)
+  expect rig.queries.filter(sent => sent.1 == "B")
+    == [(0s, "B", query), (31.25s, "B", query), (156.25s, "B", query)]
+  expect rig.departures() == [(46s, departure([1])), (47s, departure([1])), (272s, departure([2]))]
+}
+
+test "each side starts with the timing that it's given, and upstream's never passes down" {
+  (own, heard) = (Timing { robustness: 3 }, Timing { robustness: 4 })
+  var relay = Relay<Text, Text, Int>.new(own)
+  expect relay.listener().timing == own and relay.next_tick() == MonotonicTime.distant_future()
+  relay.add_channel("A", 5, at(0s))
+  relay.hear_upstream_query(general_query(1, heard), at(0s), 0)
+  relay.add_channel("B", 6, at(0s), own)
+  expect relay.tick(at(0s))
+    == [:downstream("A", general_query(5)), :downstream("B", general_query(6, own))]
+  expect relay.listener().timing == heard
+}
+
+test "a name that's in use is refused, and an unknown one is ignored" {
+  var rig = Rig.new()
+  rig.hear("A", join([1]), 1s)
+  expect rig.relay.add_channel("A", 6, at(2s)) fails :name_in_use
+  expect rig.relay.hear_report("C", join([2]), at(2s)).is_empty()
+  rig.relay.hear_query("C", general_query(1), at(2s))
+  expect rig.relay.gateway("A")?.id == 5 and rig.route(1, 2s) == ["A"]
+  expect rig.relay.listener().filter("news") == Filter.only([1])
+  expect rig.relay.tick(at(2s)) == [:upstream(join([1]))]
+  expect rig.relay.channels() == ["A", "B"] and rig.relay.gateway("C") is none
+}
