@@ -52,3 +52,10 @@ pub fn apply<Group: Key + Copy + Owned, Source: Key + Copy + Owned>(
   filter.update(change.started, change.stopped)
   if filter.is_empty() { feeds.swap_remove(change.group) }
 }
+
+// The changes that would stop all of these feeds.
+pub fn stopping<Group: Key + Copy + Owned, Source: Key + Copy + Owned>(
+  feeds: Feeds<Group, Source>,
+) -> List<Change<Group, Source>> {
+  feeds.map((group, stopped) => Change { group, started: Filter.nothing(), stopped })
+}

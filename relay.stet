@@ -2,6 +2,7 @@
 // upstream it's a listener that wants all that they forward.
 
 import ./downstream { Downstream }
+import ./feeds
 import ./gateway { Gateway }
 import ./listener { Listener }
 import ./message { GatewayId, Query, Report }
@@ -80,6 +81,22 @@ pub fn Relay.add_channel(
   @downstream[channel] = downstream
 }
 
+// Ends a channel's feeds and queries at once, and returns the departures for the upstream channel.
+pub fn Relay.remove_channel(
+  edit self,
+  channel: Channel,
+  now: MonotonicTime,
+) -> List<Outgoing<Channel, Group, Source>> {
+  downstream = @downstream.swap_remove(channel) else return []
+  @schedule.ticks.cancel(channel)
+  @schedule.ends.cancel(channel)
+  departures = @upstream.follow_all(channel, feeds.stopping(downstream.relayed.told), now)
+
+  // If a tick is overdue, this may have been the last channel of a source that seems to have
+  // another.
+  to_upstream(departures + @drop_ended(now))
+}
+
 // Takes in a report from a downstream channel. Returns any check for that channel, and any join for
 // the upstream one.
 pub fn Relay.hear_report(
@@ -132,8 +149,8 @@ pub fn Relay.next_tick(self) -> MonotonicTime {
 // Returns the messages that are due on every channel. It does no harm to call it early.
 pub fn Relay.tick(edit self, now: MonotonicTime) -> List<Outgoing<Channel, Group, Source>> {
   // The departures come first, or the listener's answers could ask for what has ended.
-  var sent = @drop_ended(now)
-  for report in @upstream.tick(now) { sent.push(:upstream(report)) }
+  departures = @drop_ended(now)
+  var sent = to_upstream<Channel, Group, Source>(departures + @upstream.tick(now))
   for channel in @schedule.ticks.due_by(now) {
     edit downstream = @downstream.get(channel) else panic("only a channel that's there has ticks")
     for query in downstream.tick(now) { sent.push(:downstream(channel, query)) }
@@ -144,17 +161,22 @@ pub fn Relay.tick(edit self, now: MonotonicTime) -> List<Outgoing<Channel, Group
 }
 
 // Returns the departures for all that has ended on its last channel.
-fn Relay.drop_ended(edit self, now: MonotonicTime) -> List<Outgoing<Channel, Group, Source>> {
-  var sent = List<Outgoing<Channel, Group, Source>>()
+fn Relay.drop_ended(edit self, now: MonotonicTime) -> List<Report<Group, Source>> {
+  var departures = List<Report<Group, Source>>()
   for channel in @schedule.ends.due_by(now) {
     edit downstream = @downstream.get(channel) else panic("only a channel that's there has feeds")
-    for change in downstream.take_ended(now) {
-      if @upstream.follow(channel, change, now) is some(report) { sent.push(:upstream(report)) }
-    }
-
+    departures.append(@upstream.follow_all(channel, downstream.take_ended(now), now))
     @schedule.update(channel, downstream)
   }
 
+  departures
+}
+
+fn to_upstream<Channel: Key + Copy + Owned, Group: Key + Copy + Owned, Source: Key + Copy + Owned>(
+  take reports: List<Report<Group, Source>>,
+) -> List<Outgoing<Channel, Group, Source>> {
+  var sent = List<Outgoing<Channel, Group, Source>>()
+  for report in take reports { sent.push(:upstream(report)) }
   sent
 }
 

@@ -137,3 +137,40 @@ test "a name that's in use is refused, and an unknown one is ignored" {
   expect rig.relay.tick(at(2s)) == [:upstream(join([1]))]
   expect rig.relay.channels() == ["A", "B"] and rig.relay.gateway("C") is none
 }
+
+test "a removal drops what no other channel forwards" {
+  var rig = Rig.new()
+  rig.hear("A", wants("news", Filter.all_but([1, 2])), 1s)
+  expect rig.hear("B", wants("news", Filter.all_but([2, 3])), 5s) == [:upstream(join([1]))]
+  rig.wait_until(10s)
+  expect rig.relay.remove_channel("A", at(10s)) == [:upstream(departure([3]))]
+  expect rig.route(3, 10s).is_empty() and rig.route(4, 10s) == ["B"]
+
+  expect rig.hear("A", join([2]), 20s).is_empty() and rig.route(2, 20s).is_empty()
+  expect rig.relay.remove_channel("A", at(20s)).is_empty()
+  expect rig.relay.add_channel("B", 5, at(20s)) fails :name_in_use
+  rig.wait_until(275s)
+  rest = drops("news", Filter.all_but([2, 3]))
+  expect rig.departures() == [(11s, departure([3])), (275s, rest)]
+}
+
+test "a removal drops a source that has ended elsewhere, though that tick is overdue" {
+  var rig = Rig.new()
+  rig.hear("A", join([1]), 1s)
+  rig.hear("B", join([1]), 100s)
+  expect rig.relay.remove_channel("C", at(280s)).is_empty()
+  expect rig.relay.remove_channel("B", at(280s)) == [:upstream(departure([1]))]
+}
+
+test "a removal ends a channel's queries, and its name can start afresh" {
+  var rig = Rig.new()
+  rig.hear("A", join([1, 2]), 1s)
+  rig.hear("A", departure([1]), 10s)
+  expect rig.relay.remove_channel("A", at(10s)) == [:upstream(departure([1, 2]))]
+  rig.wait_until(100s)
+  rig.relay.add_channel("A", 7, at(100s))
+  rig.wait_until(140s)
+  expect rig.queries.filter(sent => sent.1 == "A" and sent.0 > 10s)
+    == [(100s, "A", general_query(7)), (131.25s, "A", general_query(7))]
+  expect rig.route(2, 140s).is_empty()
+}

@@ -20,13 +20,27 @@ pub fn Upstream.new(timing: Timing) -> Upstream<Channel, Group, Source> {
 pub fn Upstream.follow(
   edit self,
   channel: Channel,
-  take change: Change<Group, Source>,
+  change: Change<Group, Source>,
   now: MonotonicTime,
 ) -> Report<Group, Source>? {
   @routes.toggle(channel, change.group, change.started)
   @routes.toggle(channel, change.group, change.stopped)
   stopped = @routes.uncarried(change.group, change.stopped)
   @listener.apply(Change { ..change, stopped }, now)
+}
+
+pub fn Upstream.follow_all(
+  edit self,
+  channel: Channel,
+  changes: [Change<Group, Source>],
+  now: MonotonicTime,
+) -> List<Report<Group, Source>> {
+  var reports = List<Report<Group, Source>>()
+  for change in changes {
+    if @follow(channel, change, now) is some(report) { reports.push(report) }
+  }
+
+  reports
 }
 
 pub fn Upstream.hear_query(edit self, query: Query<Group, Source>, now: MonotonicTime, draw: Draw) {
