@@ -17,7 +17,7 @@ pub fn Downstream.new(
   now: MonotonicTime,
 ) -> Downstream<Group, Source> {
   // A watch only keeps timers once it has been asked.
-  var relayed = Watch<Group, Source>.new(now)
+  var relayed = Watch<Group, Source>.new(Map(), now)
   _ = relayed.take_changes(gateway.interests, now)
   Downstream { gateway, relayed }
 }
@@ -55,4 +55,8 @@ pub fn Downstream.tick(edit self, now: MonotonicTime) -> List<Query<Group, Sourc
 // Returns what has stopped.
 pub fn Downstream.take_ended(edit self, now: MonotonicTime) -> List<Change<Group, Source>> {
   @relayed.take_changes(@gateway.interests, now)
+}
+
+pub fn Downstream.take_changes(edit self, now: MonotonicTime) -> List<Change<Group, Source>> {
+  @gateway.take_changes(now)
 }

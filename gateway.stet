@@ -2,7 +2,7 @@
 // and does the asking unless a gateway with a lower id does.
 
 import ./agenda { Agenda }
-import ./feeds { Change }
+import ./feeds { Change, Feeds }
 import ./filter { Filter }
 import ./interest { Interest, Interests, deadline_in, lasting_past }
 import ./message { Check, GatewayId, Query, Report }
@@ -64,7 +64,7 @@ pub fn Gateway.new(
     startup_queries: timing.robustness - 1,
     repeats: Agenda.new(),
     next_sweep: now + timing.query_interval,
-    watch: Watch.new(now),
+    watch: Watch.new(Map(), now),
   }
 }
 
@@ -114,6 +114,11 @@ pub fn Gateway.take_changes(edit self, now: MonotonicTime) -> List<Change<Group,
 // When to call `take_changes` next, which may be early but is never late. Ask again after each call
 // that edits the gateway.
 pub fn Gateway.next_change(self) -> MonotonicTime { @watch.next_due() }
+
+// Has its changes go on from what the caller was told by a gateway that it replaces.
+internal fn Gateway.inherit(edit self, take told: Feeds<Group, Source>, now: MonotonicTime) {
+  @watch = Watch.new(told, now)
+}
 
 // Takes in a listener's report. If it drops any sources, the querier returns a check for the caller
 // to send, and cuts them off unless somebody answers.

@@ -31,6 +31,9 @@ pub type Relay<Channel: Key + Copy + Owned, Group: Key + Copy + Owned, Source: K
 pub type Outgoing<Channel: Key + Copy + Owned, Group: Key + Copy + Owned, Source: Key + Copy + Owned> =
   relay.Outgoing<Channel, Group, Source>
 
+pub type ChannelChange<Channel: Key + Copy + Owned, Group: Key + Copy + Owned, Source: Key + Copy + Owned> =
+  relay.ChannelChange<Channel, Group, Source>
+
 pub type RelayError = relay.RelayError
 
 pub type Filter<Source: Key + Copy + Owned> = filter.Filter<Source>

@@ -2,7 +2,8 @@
 // upstream it's a listener that wants all that they forward.
 
 import ./downstream { Downstream }
-import ./feeds
+import ./feeds { Change, Feeds }
+import ./filter { Filter }
 import ./gateway { Gateway }
 import ./listener { Listener }
 import ./message { GatewayId, Query, Report }
@@ -13,6 +14,8 @@ import ./upstream { Upstream }
 pub type Relay<Channel: Key + Copy + Owned, Group: Key + Copy + Owned, Source: Key + Copy + Owned> {
   upstream: Upstream<Channel, Group, Source>,
   downstream: Map<Channel, Downstream<Group, Source>>,
+  // The feeds of removed channels, until the caller has been told that they've stopped.
+  removed: Map<Channel, Feeds<Group, Source>>,
   schedule: Schedule<Channel>,
 }
 
@@ -22,6 +25,8 @@ type Schedule<Channel: Key + Copy + Owned> {
   ticks: Timers<Channel>,
   // When one of its sources may end.
   ends: Timers<Channel>,
+  // When it may have changes for the caller, even if it has been removed.
+  changes: Timers<Channel>,
 }
 
 // A message for the caller to send, and the channel that it's for.
@@ -29,12 +34,20 @@ pub type Outgoing<Channel: Key + Copy + Owned, Group: Key + Copy + Owned, Source
   | upstream(Report<Group, Source>)
   | downstream(Channel, Query<Group, Source>)
 
+// A Change on one of the downstream channels.
+pub data ChannelChange<Channel: Key + Copy + Owned, Group: Key + Copy + Owned, Source: Key + Copy + Owned> {
+  channel: Channel,
+  group: Group,
+  started: Filter<Source>,
+  stopped: Filter<Source>,
+}
+
 pub type RelayError = name_in_use
 
 // The timing is for the upstream channel.
 pub fn Relay.new(timing: Timing = Timing {}) -> Relay<Channel, Group, Source> {
-  schedule = Schedule<Channel> { ticks: Timers.new(), ends: Timers.new() }
-  Relay { upstream: Upstream.new(timing), downstream: Map(), schedule }
+  schedule = Schedule<Channel> { ticks: Timers.new(), ends: Timers.new(), changes: Timers.new() }
+  Relay { upstream: Upstream.new(timing), downstream: Map(), removed: Map(), schedule }
 }
 
 // What the relay is on the upstream channel.
@@ -67,6 +80,43 @@ internal fn Relay.forwards(
   @gateway(channel) is some(gateway) and gateway.forwards(group, source, now)
 }
 
+// Returns what has changed since this was last called, or since the relay began. Each channel's
+// group that differs comes once, in no particular order.
+pub fn Relay.take_changes(
+  edit self,
+  now: MonotonicTime,
+) -> List<ChannelChange<Channel, Group, Source>> {
+  var changes = List<ChannelChange<Channel, Group, Source>>()
+  for channel in @schedule.changes.due_by(now) {
+    for change in @take_changes_on(channel, now) {
+      Change { group, started, stopped } = change
+      changes.push(ChannelChange { channel, group, started, stopped })
+    }
+  }
+
+  changes
+}
+
+fn Relay.take_changes_on(
+  edit self,
+  channel: Channel,
+  now: MonotonicTime,
+) -> List<Change<Group, Source>> {
+  if @removed.swap_remove(channel) is some(told) {
+    @schedule.changes.cancel(channel)
+    return feeds.stopping(told)
+  }
+
+  edit downstream = @downstream.get(channel) else panic("it has a timer, and wasn't removed")
+  changes = downstream.take_changes(now)
+  @schedule.changes.set(channel, downstream.gateway.next_change())
+  changes
+}
+
+// When to call `take_changes` next, which may be early but is never late. Ask again after each call
+// that edits the relay.
+pub fn Relay.next_change(self) -> MonotonicTime { @schedule.changes.next_due() }
+
 // Starts a new gateway on a channel. Its first query is due at once.
 pub fn Relay.add_channel(
   edit self,
@@ -76,7 +126,9 @@ pub fn Relay.add_channel(
   timing: Timing = Timing {},
 ) fails RelayError {
   if @downstream.has(channel) { fail :name_in_use }
-  downstream = Downstream<Group, Source>.new(Gateway.new(id, now, timing), now)
+  var gateway = Gateway<Group, Source>.new(id, now, timing)
+  if @removed.swap_remove(channel) is some(told) { gateway.inherit(told, now) }
+  downstream = Downstream.new(gateway, now)
   @schedule.update(channel, downstream)
   @downstream[channel] = downstream
 }
@@ -90,6 +142,13 @@ pub fn Relay.remove_channel(
   downstream = @downstream.swap_remove(channel) else return []
   @schedule.ticks.cancel(channel)
   @schedule.ends.cancel(channel)
+  if downstream.gateway.watch.told.is_empty() {
+    @schedule.changes.cancel(channel)
+  } else {
+    @removed[channel] = downstream.gateway.watch.told
+    @schedule.changes.bring_forward(channel, now)
+  }
+
   departures = @upstream.follow_all(channel, feeds.stopping(downstream.relayed.told), now)
 
   // If a tick is overdue, this may have been the last channel of a source that seems to have
@@ -187,4 +246,5 @@ fn Schedule.update<Channel: Key + Copy + Owned, Group: Key + Copy + Owned, Sourc
 ) {
   @ticks.set(channel, downstream.gateway.next_tick())
   @ends.set(channel, downstream.relayed.next_due())
+  @changes.bring_forward(channel, downstream.gateway.next_change())
 }

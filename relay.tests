@@ -54,6 +54,19 @@ fn Rig.departures(self) -> List<(Duration, Report<Text, Int>)> {
   @reports.filter(((_, report)) => not report.dropped.is_empty())
 }
 
+fn Rig.changes(edit self, elapsed: Duration) -> List<ChannelChange<Text, Text, Int>> {
+  @wait_until(elapsed)
+  @relay.take_changes(at(elapsed)).sorted_by(change => change.channel[..])
+}
+
+fn started_on(channel: Str, take started: Filter<Int>) -> ChannelChange<Text, Text, Int> {
+  ChannelChange { channel, group: "news", started, stopped: Filter.nothing() }
+}
+
+fn stopped_on(channel: Str, take stopped: Filter<Int>) -> ChannelChange<Text, Text, Int> {
+  ChannelChange { channel, group: "news", started: Filter.nothing(), stopped }
+}
+
 fn join(sources: [Int]) -> Report<Text, Int> { wants("news", Filter.only(sources)) }
 
 fn departure(sources: [Int]) -> Report<Text, Int> { drops("news", Filter.only(sources)) }
@@ -64,8 +77,12 @@ test "upstream hears of a source's first channel at once, and of its last after 
   expect rig.hear("B", join([2, 3]), 5s) == [:upstream(join([3]))]
   expect rig.route(1, 5s) == ["A"] and rig.route(2, 5s) == ["A", "B"]
   expect rig.route(4, 5s).is_empty()
+  expect rig.changes(5s)
+    == [started_on("A", Filter.only([1, 2])), started_on("B", Filter.only([2, 3]))]
 
   rig.hear("A", departure([1, 2]), 10s)
+  expect rig.relay.next_change() == at(12s)
+  expect rig.changes(12s) == [stopped_on("A", Filter.only([1, 2]))]
   rig.wait_until(30s)
   check = check_query(5, Filter.only([1, 2]))
   expect rig.queries.filter(sent => sent.0 > 0s) == [(10s, "A", check), (11s, "A", check)]
@@ -142,8 +159,12 @@ test "a removal drops what no other channel forwards" {
   var rig = Rig.new()
   rig.hear("A", wants("news", Filter.all_but([1, 2])), 1s)
   expect rig.hear("B", wants("news", Filter.all_but([2, 3])), 5s) == [:upstream(join([1]))]
+  expect rig.changes(5s)
+    == [started_on("A", Filter.all_but([1, 2])), started_on("B", Filter.all_but([2, 3]))]
   rig.wait_until(10s)
   expect rig.relay.remove_channel("A", at(10s)) == [:upstream(departure([3]))]
+  expect rig.relay.next_change() == at(10s)
+  expect rig.changes(10s) == [stopped_on("A", Filter.all_but([1, 2]))]
   expect rig.route(3, 10s).is_empty() and rig.route(4, 10s) == ["B"]
 
   expect rig.hear("A", join([2]), 20s).is_empty() and rig.route(2, 20s).is_empty()
@@ -173,4 +194,43 @@ test "a removal ends a channel's queries, and its name can start afresh" {
   expect rig.queries.filter(sent => sent.1 == "A" and sent.0 > 10s)
     == [(100s, "A", general_query(7)), (131.25s, "A", general_query(7))]
   expect rig.route(2, 140s).is_empty()
+}
+
+test "collecting an end leaves its departure to the tick" {
+  var rig = Rig.new()
+  rig.hear("A", join([1]), 1s)
+  _ = rig.changes(270s)
+  expect rig.relay.take_changes(at(271s)) == [stopped_on("A", Filter.only([1]))]
+  expect rig.relay.next_tick() == at(271s)
+  expect rig.relay.tick(at(271s)) == [:upstream(departure([1]))]
+}
+
+test "a name that's removed and added again gives only the difference" {
+  var rig = Rig.new()
+  rig.hear("A", join([1, 2]), 1s)
+  _ = rig.changes(1s)
+  for _ in 0..each(1, 2) {
+    _ = rig.relay.remove_channel("A", at(1s))
+    rig.relay.add_channel("A", 5, at(1s))
+  }
+
+  rig.hear("A", join([2, 3]), 2s)
+  expect rig.changes(2s)
+    == [ChannelChange { ..started_on("A", Filter.only([3])), stopped: Filter.only([1]) }]
+}
+
+test "channels that come and go leave nothing behind but what the caller was told" {
+  var rig = Rig.new()
+  rig.hear("A", join([1]), 1s)
+  _ = rig.changes(1s)
+  _ = rig.relay.remove_channel("A", at(1s))
+  for n in 2..=20 {
+    rig.relay.add_channel("C{n}", 5, at(n * 1s))
+    rig.hear("C{n}", join([n]), n * 1s)
+    _ = rig.relay.remove_channel("C{n}", at(n * 1s))
+  }
+
+  expect rig.relay.removed.keys() == ["A"] and rig.relay.schedule.changes.names().size == 2
+  expect rig.changes(20s) == [stopped_on("A", Filter.only([1]))]
+  expect rig.relay.removed.is_empty() and rig.relay.schedule.changes.names() == ["B"]
 }

@@ -22,8 +22,8 @@ type Subject<Group: Key + Copy + Owned, Source: Key + Copy + Owned> {
   source: Source?,
 }
 
-pub fn Watch.new(now: MonotonicTime) -> Watch<Group, Source> {
-  Watch { told: Map(), timers: Timers.new(), idle_since: now }
+pub fn Watch.new(take told: Feeds<Group, Source>, now: MonotonicTime) -> Watch<Group, Source> {
+  Watch { told, timers: Timers.new(), idle_since: now }
 }
 
 // Notes that these sources may start or stop at `time`.
