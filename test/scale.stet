@@ -1,0 +1,79 @@
+// Follows many feeds through a relay, from start to timeout, collecting changes after every call.
+// Any call that walked all the sources, groups or channels would take this far past its limit.
+
+import listening { Filter, Relay, Report }
+
+const start = MonotonicTime.distant_past() + 1000h
+
+table Shape | channel_count: Int {
+  sources   | 1
+  groups    | 1
+  channels  | 1000
+  // One group, with different sources on each channel.
+  crowded   | 1000
+}
+
+// The channel, group and source of a report.
+fn Shape.feed(self, index: Int) -> (Int, Int, Int) {
+  match self {
+    :sources | :crowded => (index % @channel_count, 0, index)
+    :groups | :channels => (index % @channel_count, index, 0)
+  }
+}
+
+type Run { shape: Shape, relay: Relay<Int, Int, Int>, starts: Int = 0, stops: Int = 0 }
+
+fn Run.collect(edit self, now: MonotonicTime) {
+  for change in @relay.take_changes(now) {
+    is_start = change.stopped.is_empty()
+    edit index = if is_start { @starts } else { @stops }
+    (channel, group, source) = @shape.feed(index)
+    (one, nothing) = (Filter.only([source]), Filter<Int>.nothing())
+    expected = if is_start { (0s, one, nothing) } else { (270s, nothing, one) }
+    found = (now - (start + index * 1ms), change.started, change.stopped)
+    if found != expected or change.channel != channel or change.group != group {
+      panic("a change was wrong")
+    }
+
+    index += 1
+  }
+}
+
+fn Run.wait_until(edit self, end: MonotonicTime) {
+  while @relay.next_tick() <= end {
+    now = @relay.next_tick()
+    _ = @relay.tick(now)
+    @collect(now)
+  }
+}
+
+fn follow(shape: Shape, count: Int) {
+  var run = Run { shape, relay: Relay.new() }
+  for channel in 0..shape.channel_count { run.relay.add_channel(channel, 5, start) }
+  for index in 0..count {
+    now = start + index * 1ms
+    run.wait_until(now)
+    (channel, group, source) = shape.feed(index)
+    report = Report { group, wanted: Filter.only([source]), dropped: Filter<Int>.nothing() }
+    _ = run.relay.hear_report(channel, report, now)
+    run.collect(now)
+  }
+
+  run.wait_until(start + count * 1ms + 280s)
+  if run.starts != count or run.stops != count { panic("a change was lost") }
+  if not run.relay.listener().groups().is_empty() { panic("a feed is still wanted upstream") }
+}
+
+fn main() -> u8 {
+  for shape in Shape.all {
+    for count in [100_000, 200_000] {
+      began = Clock.monotonic()
+      follow(shape, count)
+      taken = Clock.monotonic() - began
+      Console.print("{shape.name.pad_end(10)}{count} reports  {taken.ms()} ms")
+      if taken > 5s * (count / 100_000) { return 1 }
+    }
+  }
+
+  0
+}
