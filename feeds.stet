@@ -57,5 +57,56 @@ pub fn apply<Group: Key + Copy + Owned, Source: Key + Copy + Owned>(
 pub fn stopping<Group: Key + Copy + Owned, Source: Key + Copy + Owned>(
   feeds: Feeds<Group, Source>,
 ) -> List<Change<Group, Source>> {
+  claim every group: Group, source: Source {
+    not any_starts(result, group, source)
+      and any_stops(result, group, source) == has(feeds, group, source)
+  }
+
   feeds.map((group, stopped) => Change { group, started: Filter.nothing(), stopped })
+}
+
+pub spec fn any_starts<Group: Key + Copy + Owned, Source: Key + Copy + Owned>(
+  changes: [Change<Group, Source>],
+  group: Group,
+  source: Source,
+) -> Bool {
+  any change in changes { change.group == group and change.started.has(source) }
+}
+
+pub spec fn any_stops<Group: Key + Copy + Owned, Source: Key + Copy + Owned>(
+  changes: [Change<Group, Source>],
+  group: Group,
+  source: Source,
+) -> Bool {
+  any change in changes { change.group == group and change.stopped.has(source) }
+}
+
+// The changes name just the sources that differ.
+pub spec fn lead_to<Group: Key + Copy + Owned, Source: Key + Copy + Owned>(
+  changes: [Change<Group, Source>],
+  before: Feeds<Group, Source>,
+  after: Feeds<Group, Source>,
+) -> Bool {
+  every group: Group, source: Source {
+    (had, has_now) = (has(before, group, source), has(after, group, source))
+    any_starts(changes, group, source) == (has_now and not had)
+      and any_stops(changes, group, source) == (had and not has_now)
+  }
+}
+
+// The same, for at most one change.
+pub spec fn leads_to<Group: Key + Copy + Owned, Source: Key + Copy + Owned>(
+  found: Change<Group, Source>?,
+  before: Feeds<Group, Source>,
+  after: Feeds<Group, Source>,
+) -> Bool {
+  every group: Group, source: Source {
+    (had, has_now) = (has(before, group, source), has(after, group, source))
+    if found is some(change) and change.group == group {
+      change.started.has(source) == (has_now and not had)
+        and change.stopped.has(source) == (had and not has_now)
+    } else {
+      had == has_now
+    }
+  }
 }

@@ -53,6 +53,7 @@ pub fn Gateway.new(
 
   claim result.is_querier(now) and result.next_tick() == now
   claim result.general_query_due() == now and result.id == id and result.timing == timing
+  claim result.is_watched(now) and result.watch.told.is_empty()
 
   Gateway {
     id,
@@ -108,12 +109,29 @@ pub fn Gateway.groups(self, now: MonotonicTime) -> List<Group> {
 // Returns what has changed since this was last called, or since the gateway began. Each group that
 // differs comes once, in no particular order.
 pub fn Gateway.take_changes(edit self, now: MonotonicTime) -> List<Change<Group, Source>> {
+  claim feeds.lead_to(result, old @watch.told, @watch.told)
+  claim if (old self).is_watched(now) {
+    @is_watched(now) and every group: Group, source: Source {
+      feeds.has(@watch.told, group, source) == @forwards(group, source, now)
+    }
+  }
+
+  claim identical(self, Gateway { ..old self, watch: @watch })
+
   @watch.take_changes(@interests, now)
 }
 
 // When to call `take_changes` next, which may be early but is never late. Ask again after each call
 // that edits the gateway.
-pub fn Gateway.next_change(self) -> MonotonicTime { @watch.next_due() }
+pub fn Gateway.next_change(self) -> MonotonicTime {
+  claim every group: Group, source: Source, time: MonotonicTime {
+    if @is_watched(time) and time < result {
+      feeds.has(@watch.told, group, source) == @forwards(group, source, time)
+    }
+  }
+
+  @watch.next_due()
+}
 
 // Has its changes go on from what the caller was told by a gateway that it replaces.
 internal fn Gateway.inherit(edit self, take told: Feeds<Group, Source>, now: MonotonicTime) {
@@ -181,6 +199,7 @@ pub fn Gateway.hear_report(
   claim if result is some(query) { query.check is some(check) and not check.is_answered }
   claim @id == old @id and @timing == old @timing and @defers_until == old @defers_until
   claim @next_general_query == old @next_general_query
+  claim @keeps_watch(old self, now)
 
   if not report.wanted.is_empty() {
     edit interest = @interests.get_or_insert(report.group, Interest.new())
@@ -275,6 +294,7 @@ pub fn Gateway.hear_query(edit self, query: Query<Group, Source>, now: Monotonic
   claim @id == old @id and identical(@repeats, old @repeats)
   claim identical(@unanswered, old @unanswered)
   claim @timing == if query.check is none and query.from < @id { query.timing } else { old @timing }
+  claim @keeps_watch(old self, now)
 
   if query.from == @id { return }
   if query.check is some(check) {
@@ -335,6 +355,7 @@ pub fn Gateway.tick(edit self, now: MonotonicTime) -> List<Query<Group, Source>>
   }
 
   claim @id == old @id and @timing == old @timing and @defers_until == old @defers_until
+  claim @keeps_watch(old self, now)
 
   if now >= @next_sweep {
     sweep(edit @interests, now)
@@ -404,6 +425,13 @@ fn sweep<Group: Key + Copy + Owned, Source: Key + Copy + Owned>(
 }
 
 pub spec fn Gateway.general_query_due(self) -> MonotonicTime { @next_general_query }
+
+// No change from `now` on can be missed.
+pub spec fn Gateway.is_watched(self, now: MonotonicTime) -> Bool { @watch.follows(@interests, now) }
+
+pub spec fn Gateway.keeps_watch(self, before: Gateway<Group, Source>, now: MonotonicTime) -> Bool {
+  identical(@watch.told, before.watch.told) and if before.is_watched(now) { @is_watched(now) }
+}
 
 // One of its own checks is running for this source, and no report has wanted it since that began.
 pub spec fn Gateway.is_checking(self, group: Group, source: Source, time: MonotonicTime) -> Bool {

@@ -74,6 +74,12 @@ pub fn Timers.due_by(self, now: MonotonicTime) -> List<Name> {
 
   var names = List<Name>()
   for entry in @queue.iter() {
+    invariant names.size + _rest.entries().size == @queue.entries().size
+    invariant identical(_rest.entries(), @queue.entries()[names.size..])
+    invariant every at, name in names {
+      name == @queue.entries()[at].value and @queue.entries()[at].key.0 <= now
+    }
+
     if now < entry.key.0 { break }
     names.push(entry.value)
   }

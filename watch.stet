@@ -28,6 +28,11 @@ pub fn Watch.new(take told: Feeds<Group, Source>, now: MonotonicTime) -> Watch<G
 
 // Notes that these sources may start or stop at `time`.
 pub fn Watch.note(edit self, group: Group, sources: Filter<Source>, time: MonotonicTime) {
+  claim identical(@told, old @told) and @keeps_timers(old self)
+  claim @idle_since is not none or every source: Source {
+    if sources.has(source) { @is_due(group, source, time) }
+  }
+
   if @idle_since is not none { return }
   match sources {
     :include(listed) => for source in listed {
@@ -38,15 +43,38 @@ pub fn Watch.note(edit self, group: Group, sources: Filter<Source>, time: Monoto
 }
 
 // Nothing changes before this time.
-pub fn Watch.next_due(self) -> MonotonicTime { @idle_since else @timers.next_due() }
+pub fn Watch.next_due(self) -> MonotonicTime {
+  claim every group: Group, source: Source, time: MonotonicTime {
+    if @idle_since is none and @is_due(group, source, time) { result <= time }
+  }
+
+  @idle_since else @timers.next_due()
+}
 
 pub fn Watch.take_changes(
   edit self,
   interests: Interests<Group, Source>,
   now: MonotonicTime,
 ) -> List<Change<Group, Source>> {
+  claim feeds.lead_to(result, old @told, @told) and @idle_since is none
+  claim if (old self).follows(interests, now) {
+    @follows(interests, now)
+      and every group: Group, source: Source { @is_right(interests, group, source, now) }
+  }
+
   var changes = List<Change<Group, Source>>()
-  for group, sources in @take_due(interests, now) {
+  due = @take_due(interests, now)
+  spec waiting = self
+  for group, sources in due {
+    invariant @keeps_timers(waiting) and feeds.lead_to(changes, old @told, @told)
+    invariant every other: Group, source: Source {
+      if not _rest.has(other) and feeds.has(due, other, source) {
+        @is_settled(interests, other, source, now)
+      } else {
+        feeds.has(@told, other, source) == feeds.has(old @told, other, source)
+      }
+    }
+
     if @compare(interests, group, sources, now) is some(change) { changes.push(change) }
   }
 
@@ -59,19 +87,62 @@ fn Watch.take_due(
   interests: Interests<Group, Source>,
   now: MonotonicTime,
 ) -> Feeds<Group, Source> {
-  var due = Map<Group, Filter<Source>>()
-  if @idle_since.take() is not none {
-    for group, _ in @told { due[group] = Filter.everything() }
-    for group, _ in interests { due[group] = Filter.everything() }
+  claim identical(@told, old @told) and @idle_since is none
+  claim every group: Group, source: Source {
+    if old @idle_since is not none and (@told.has(group) or interests.has(group)) {
+      feeds.has(result, group, source)
+    }
   }
 
-  for subject in @timers.due_by(now) {
-    @timers.cancel(subject)
-    edit sources = due.get_or_insert(subject.group, Filter.nothing())
-    match subject.source {
-      some(source) => if edit sources is :include(listed) { listed.add(source) }
-      none => sources = Filter.everything()
+  claim every group: Group, source: Source, time: MonotonicTime {
+    if (old self).is_due(group, source, time) {
+      feeds.has(result, group, source) or (now < time and @is_due(group, source, time))
     }
+  }
+
+  var due = Map<Group, Filter<Source>>()
+  if @idle_since.take() is not none {
+    groups = @told.keys() + interests.keys()
+    for at, group in groups {
+      invariant every other in groups[..at] {
+        every source: Source { feeds.has(due, other, source) }
+      }
+
+      due[group] = Filter.everything()
+    }
+  }
+
+  subjects = @timers.due_by(now)
+  spec unasked = due
+  for at, subject in subjects {
+    invariant every group: Group, source: Source {
+      if feeds.has(unasked, group, source) { feeds.has(due, group, source) }
+    }
+
+    invariant every other: Subject<Group, Source>, time: MonotonicTime {
+      if (old @timers).is_due(other, time) {
+        @timers.is_due(other, time) or subjects[..at].has(other)
+      }
+    }
+
+    invariant every other in subjects[..at] {
+      every source: Source {
+        if other.source is none or other.source == source { feeds.has(due, other.group, source) }
+      }
+    }
+
+    @timers.cancel(subject)
+    sources = if subject.source is some(source) {
+      Filter.only([source])
+    } else {
+      Filter<Source>.everything()
+    }
+
+    feeds.apply(edit due, Change {
+      group: subject.group,
+      started: sources,
+      stopped: Filter.nothing(),
+    })
   }
 
   due
@@ -85,6 +156,17 @@ pub fn Watch.compare(
   sources: Filter<Source>,
   now: MonotonicTime,
 ) -> Change<Group, Source>? {
+  claim @keeps_timers(old self)
+  claim every other: Group, source: Source {
+    if other == group and sources.has(source) {
+      @is_settled(interests, group, source, now)
+    } else {
+      feeds.has(@told, other, source) == feeds.has(old @told, other, source)
+    }
+  }
+
+  claim feeds.leads_to(result, old @told, @told)
+
   before = feeds.among(@told, group, sources)
   after = lasting_past(interests, group, sources, now)
   @await_ends(interests, group, after, now)
@@ -104,13 +186,27 @@ fn Watch.await_ends(
   forwarded: Filter<Source>,
   now: MonotonicTime,
 ) {
+  claim identical(@told, old @told) and @keeps_timers(old self)
+  claim every source: Source {
+    deadline = deadline_in(interests, group, source)
+    if forwarded.has(source) and now < deadline { @is_due(group, source, deadline) }
+  }
+
   interest = interests.get(group) else return
   if now < interest.unlisted {
     @timers.bring_forward(Subject { group, source: none }, interest.unlisted)
   }
 
   sources = if forwarded is :include(named) { named.keys() } else { interest.listed.keys() }
-  for source in sources {
+  spec before = self
+  for at, source in sources {
+    invariant @keeps_timers(before)
+    invariant every other in sources[..at] {
+      if interest.listed.get(other) is some(deadline) and now < deadline {
+        @is_due(group, other, deadline)
+      }
+    }
+
     if interest.listed.get(source) is some(deadline) and now < deadline {
       @timers.bring_forward(Subject { group, source }, deadline)
     }
@@ -119,6 +215,9 @@ fn Watch.await_ends(
 
 // Frees the timers that would pile up if nobody collected the changes.
 pub fn Watch.sweep(edit self, interests: Interests<Group, Source>, now: MonotonicTime) {
+  claim identical(@told, old @told)
+  claim if (old self).follows(interests, now) { @follows(interests, now) }
+
   for subject in @timers.names() {
     if not @needs(subject, interests, now) { @timers.cancel(subject) }
   }
@@ -134,4 +233,48 @@ fn Watch.needs(
   source = subject.source else return @told.has(group) or interests.has(group)
   if @timers.is_due(Subject { group, source: none }, now) { return false }
   feeds.has(@told, group, source) or now < deadline_in(interests, group, source)
+}
+
+// From `now` on, whatever differs from what was told has a timer that's due.
+pub spec fn Watch.follows(self, interests: Interests<Group, Source>, now: MonotonicTime) -> Bool {
+  if @idle_since is some(since) { return since <= now }
+  every group: Group, source: Source, time: MonotonicTime {
+    if now <= time {
+      @is_right(interests, group, source, time) or @is_due(group, source, time)
+    }
+  }
+}
+
+spec fn Watch.is_right(
+  self,
+  interests: Interests<Group, Source>,
+  group: Group,
+  source: Source,
+  time: MonotonicTime,
+) -> Bool {
+  feeds.has(@told, group, source) == (time < deadline_in(interests, group, source))
+}
+
+// It's right about the source now, and will look again when that ends.
+spec fn Watch.is_settled(
+  self,
+  interests: Interests<Group, Source>,
+  group: Group,
+  source: Source,
+  now: MonotonicTime,
+) -> Bool {
+  deadline = deadline_in(interests, group, source)
+  @is_right(interests, group, source, now)
+    and if now < deadline { @is_due(group, source, deadline) }
+}
+
+spec fn Watch.is_due(self, group: Group, source: Source, time: MonotonicTime) -> Bool {
+  @timers.is_due(Subject { group, source }, time)
+    or @timers.is_due(Subject { group, source: none }, time)
+}
+
+spec fn Watch.keeps_timers(self, before: Watch<Group, Source>) -> Bool {
+  @idle_since == before.idle_since and every subject: Subject<Group, Source>, time: MonotonicTime {
+    if before.timers.is_due(subject, time) { @timers.is_due(subject, time) }
+  }
 }
