@@ -11,11 +11,15 @@ pub type Downstream<Group: Key + Copy + Owned, Source: Key + Copy + Owned> {
   pub readonly relayed: Watch<Group, Source>,
 }
 
-// The gateway has to be a new one.
 pub fn Downstream.new(
   take gateway: Gateway<Group, Source>,
   now: MonotonicTime,
 ) -> Downstream<Group, Source> {
+  proved require gateway.interests.is_empty() and gateway.is_watched(now)
+
+  claim identical(result.gateway, old gateway) and result.is_watched(now)
+  claim every group: Group, source: Source { not result.is_relayed(group, source) }
+
   // A watch only keeps timers once it has been asked.
   var relayed = Watch<Group, Source>.new(Map(), now)
   _ = relayed.take_changes(gateway.interests, now)
@@ -28,12 +32,21 @@ pub fn Downstream.hear_report(
   report: Report<Group, Source>,
   now: MonotonicTime,
 ) -> (Query<Group, Source>?, Change<Group, Source>?) {
+  claim feeds.leads_to(result.1, old @relayed.told, @relayed.told) and @keeps_watch(old self, now)
+  claim every group: Group, source: Source {
+    if @is_relayed(group, source) {
+      (old self).is_relayed(group, source) or @gateway.forwards(group, source, now)
+    }
+  }
+
   check = @gateway.hear_report(report, now)
   if check is some(query) { note_check(edit @relayed, query, now) }
   (check, @relayed.compare(@gateway.interests, report.group, report.wanted, now))
 }
 
 pub fn Downstream.hear_query(edit self, query: Query<Group, Source>, now: MonotonicTime) {
+  claim identical(@relayed.told, old @relayed.told) and @keeps_watch(old self, now)
+
   @gateway.hear_query(query, now)
   note_check(edit @relayed, query, now)
 }
@@ -44,19 +57,70 @@ fn note_check<Group: Key + Copy + Owned, Source: Key + Copy + Owned>(
   query: Query<Group, Source>,
   now: MonotonicTime,
 ) {
+  claim identical(relayed.told, old relayed.told) and relayed.keeps_timers(old relayed)
+  claim if query.check is some(check) {
+    relayed.has_noted(check.group, check.sources, now + query.timing.check_timeout())
+  }
+
   check = query.check else return
   relayed.note(check.group, check.sources, now + query.timing.check_timeout())
 }
 
 pub fn Downstream.tick(edit self, now: MonotonicTime) -> List<Query<Group, Source>> {
+  claim identical(@relayed, old @relayed) and @keeps_watch(old self, now)
+
   @gateway.tick(now)
+}
+
+// Nothing stops before this time.
+pub fn Downstream.next_end(self) -> MonotonicTime {
+  claim every time: MonotonicTime {
+    if @is_watched(time) and time < result { @is_exact(time) }
+  }
+
+  @relayed.next_due()
 }
 
 // Returns what has stopped.
 pub fn Downstream.take_ended(edit self, now: MonotonicTime) -> List<Change<Group, Source>> {
+  claim feeds.names_groups_once(result) and feeds.lead_to(result, old @relayed.told, @relayed.told)
+  claim identical(@gateway, old @gateway)
+  claim if (old self).is_watched(now) {
+    @is_watched(now) and @is_exact(now) and feeds.starts_nothing(result)
+  }
+
   @relayed.take_changes(@gateway.interests, now)
 }
 
 pub fn Downstream.take_changes(edit self, now: MonotonicTime) -> List<Change<Group, Source>> {
   @gateway.take_changes(now)
+}
+
+pub spec fn Downstream.is_relayed(self, group: Group, source: Source) -> Bool {
+  feeds.has(@relayed.told, group, source)
+}
+
+// Neither watch can miss a change from `now` on, and all that's forwarded has been relayed.
+pub spec fn Downstream.is_watched(self, now: MonotonicTime) -> Bool {
+  @gateway.is_watched(now)
+    and @relayed.follows(@gateway.interests, now)
+    and every group: Group, source: Source {
+      if @gateway.forwards(group, source, now) { @is_relayed(group, source) }
+    }
+}
+
+// Nothing that has ended is still relayed.
+pub spec fn Downstream.is_exact(self, now: MonotonicTime) -> Bool {
+  every group: Group, source: Source {
+    @is_relayed(group, source) == @gateway.forwards(group, source, now)
+  }
+}
+
+spec fn Downstream.keeps_watch(
+  self,
+  before: Downstream<Group, Source>,
+  now: MonotonicTime,
+) -> Bool {
+  identical(@gateway.watch.told, before.gateway.watch.told)
+    and if before.is_watched(now) { @is_watched(now) }
 }

@@ -57,6 +57,7 @@ pub fn apply<Group: Key + Copy + Owned, Source: Key + Copy + Owned>(
 pub fn stopping<Group: Key + Copy + Owned, Source: Key + Copy + Owned>(
   feeds: Feeds<Group, Source>,
 ) -> List<Change<Group, Source>> {
+  claim names_groups_once(result)
   claim every group: Group, source: Source {
     not any_starts(result, group, source)
       and any_stops(result, group, source) == has(feeds, group, source)
@@ -108,5 +109,21 @@ pub spec fn leads_to<Group: Key + Copy + Owned, Source: Key + Copy + Owned>(
     } else {
       had == has_now
     }
+  }
+}
+
+pub spec fn names_groups_once<Group: Key + Copy + Owned, Source: Key + Copy + Owned>(
+  changes: [Change<Group, Source>],
+) -> Bool {
+  every at, change in changes {
+    every earlier in changes[..at] { earlier.group != change.group }
+  }
+}
+
+pub spec fn starts_nothing<Group: Key + Copy + Owned, Source: Key + Copy + Owned>(
+  changes: [Change<Group, Source>],
+) -> Bool {
+  every change in changes {
+    every source: Source { not change.started.has(source) }
   }
 }

@@ -109,6 +109,7 @@ pub fn Gateway.groups(self, now: MonotonicTime) -> List<Group> {
 // Returns what has changed since this was last called, or since the gateway began. Each group that
 // differs comes once, in no particular order.
 pub fn Gateway.take_changes(edit self, now: MonotonicTime) -> List<Change<Group, Source>> {
+  claim feeds.names_groups_once(result)
   claim feeds.lead_to(result, old @watch.told, @watch.told)
   claim if (old self).is_watched(now) {
     @is_watched(now) and every group: Group, source: Source {

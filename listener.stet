@@ -399,3 +399,11 @@ pub spec fn asks_for<Group: Key + Copy + Owned, Source: Key + Copy + Owned>(
 ) -> Bool {
   any report in reports { report.group == group and report.wanted.has(source) }
 }
+
+pub spec fn gives_up<Group: Key + Copy + Owned, Source: Key + Copy + Owned>(
+  reports: [Report<Group, Source>],
+  group: Group,
+  source: Source,
+) -> Bool {
+  any report in reports { report.group == group and report.dropped.has(source) }
+}

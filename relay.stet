@@ -5,7 +5,7 @@ import ./downstream { Downstream }
 import ./feeds { Change, Feeds }
 import ./filter { Filter }
 import ./gateway { Gateway }
-import ./listener { Listener }
+import ./listener { Listener, asks_for, gives_up }
 import ./message { GatewayId, Query, Report }
 import ./timers { Timers }
 import ./timing { Draw, Timing }
@@ -18,6 +18,14 @@ pub type Relay<Channel: Key + Copy + Owned, Group: Key + Copy + Owned, Source: K
   removed: Map<Channel, Feeds<Group, Source>>,
   schedule: Schedule<Channel>,
 }
+  claim every channel: Channel, group: Group, source: Source {
+    @upstream.routes.has(channel, group, source)
+      == (@downstream.get(channel) is some(downstream) and downstream.is_relayed(group, source))
+  }
+
+  claim every channel, downstream in @downstream {
+    @schedule.covers(channel, downstream) and not @removed.has(channel)
+  }
 
 // When each channel next needs attention, so that no call has to walk them all.
 type Schedule<Channel: Key + Copy + Owned> {
@@ -46,6 +54,8 @@ pub type RelayError = name_in_use
 
 // The timing is for the upstream channel.
 pub fn Relay.new(timing: Timing = Timing {}) -> Relay<Channel, Group, Source> {
+  claim result.downstream.is_empty() and result.removed.is_empty()
+
   schedule = Schedule<Channel> { ticks: Timers.new(), ends: Timers.new(), changes: Timers.new() }
   Relay { upstream: Upstream.new(timing), downstream: Map(), removed: Map(), schedule }
 }
@@ -64,6 +74,12 @@ pub fn Relay.channels(self) -> List<Channel> { @downstream.keys() }
 // The channels that should get a message that this source sent to this group, in no particular
 // order.
 pub fn Relay.forwards_to(self, group: Group, source: Source, now: MonotonicTime) -> List<Channel> {
+  claim if @is_watched(now) {
+    every channel: Channel {
+      result.has(channel) == @forwards(channel, group, source, now)
+    }
+  }
+
   // Until the next tick, the routes still have the channels where it has ended.
   var channels = @upstream.routes.channels(group, source)
   channels.retain(channel => @forwards(channel, group, source, now))
@@ -125,6 +141,11 @@ pub fn Relay.add_channel(
   now: MonotonicTime,
   timing: Timing = Timing {},
 ) fails RelayError {
+  claim fails == (old @downstream).has(channel)
+  claim if fails { identical(self, old self) }
+  claim @keeps_watch(old self, now) and @keeps_others(old self, channel)
+  claim identical(@upstream, old @upstream)
+
   if @downstream.has(channel) { fail :name_in_use }
   var gateway = Gateway<Group, Source>.new(id, now, timing)
   if @removed.swap_remove(channel) is some(told) { gateway.inherit(told, now) }
@@ -139,6 +160,11 @@ pub fn Relay.remove_channel(
   channel: Channel,
   now: MonotonicTime,
 ) -> List<Outgoing<Channel, Group, Source>> {
+  claim not @downstream.has(channel)
+  claim @keeps_watch(old self, now) and @keeps_others(old self, channel)
+  claim if (old self).is_watched(now) { @has_reported(old self, result, now) }
+  claim if (old self).is_watched(now) and (old @downstream).has(channel) { @is_exact(now) }
+
   downstream = @downstream.swap_remove(channel) else return []
   @schedule.ticks.cancel(channel)
   @schedule.ends.cancel(channel)
@@ -150,10 +176,15 @@ pub fn Relay.remove_channel(
   }
 
   departures = @upstream.follow_all(channel, feeds.stopping(downstream.relayed.told), now)
+  prove @upstream.has_dropped(old @upstream, departures)
 
-  // If a tick is overdue, this may have been the last channel of a source that seems to have
-  // another.
-  to_upstream(departures + @drop_ended(now))
+  // If a tick is overdue, a source of this channel may only seem to have another.
+  reports = departures + @drop_ended(now)
+  prove if (old self).is_watched(now) {
+    @upstream.has_dropped(old @upstream, reports) and @is_exact(now)
+  }
+
+  to_upstream(reports)
 }
 
 // Takes in a report from a downstream channel. Returns any check for that channel, and any join for
@@ -164,6 +195,9 @@ pub fn Relay.hear_report(
   report: Report<Group, Source>,
   now: MonotonicTime,
 ) -> List<Outgoing<Channel, Group, Source>> {
+  claim @keeps_watch(old self, now) and @keeps_others(old self, channel)
+  claim if (old self).is_watched(now) { @has_reported(old self, result, now) }
+
   edit downstream = @downstream.get(channel) else return []
   (check, started) = downstream.hear_report(report, now)
   @schedule.update(channel, downstream)
@@ -172,6 +206,20 @@ pub fn Relay.hear_report(
   if check is some(query) { sent.push(:downstream(channel, query)) }
   if started is some(change) and @upstream.follow(channel, change, now) is some(join) {
     sent.push(:upstream(join))
+  }
+
+  proof wants_all_forwarded(self, now)
+  prove every group: Group, source: Source {
+    (was_wanted, is_wanted) =
+      ((old self).listener().wants(group, source), @listener().wants(group, source))
+    any_wants(sent, group, source) == (is_wanted and not was_wanted)
+      and any_drops(sent, group, source) == (was_wanted and not is_wanted)
+  }
+
+  prove every other: Channel, group: Group, source: Source {
+    if @upstream.routes.has(other, group, source) {
+      (old @upstream).routes.has(other, group, source) or @forwards(other, group, source, now)
+    }
   }
 
   sent
@@ -184,6 +232,9 @@ pub fn Relay.hear_query(
   query: Query<Group, Source>,
   now: MonotonicTime,
 ) {
+  claim @keeps_watch(old self, now) and @keeps_others(old self, channel)
+  claim identical(@upstream, old @upstream)
+
   edit downstream = @downstream.get(channel) else return
   downstream.hear_query(query, now)
   @schedule.update(channel, downstream)
@@ -202,41 +253,126 @@ pub fn Relay.hear_upstream_query(
 
 // When `tick` may next have work to do. Ask again after each call that edits the relay.
 pub fn Relay.next_tick(self) -> MonotonicTime {
+  claim every time: MonotonicTime {
+    if @is_watched(time) and time < result { @is_exact(time) }
+  } by {
+    exact_if_channels_are(self, time)
+  }
+
+  claim result <= @listener().next_tick()
+  claim every _, downstream in @downstream { result <= downstream.gateway.next_tick() }
+
   min(@upstream.listener.next_tick(), min(@schedule.ticks.next_due(), @schedule.ends.next_due()))
 }
 
 // Returns the messages that are due on every channel. It does no harm to call it early.
 pub fn Relay.tick(edit self, now: MonotonicTime) -> List<Outgoing<Channel, Group, Source>> {
+  claim @keeps_watch(old self, now) and @keeps_feeds(old self, now)
+  claim if (old self).is_watched(now) { @has_reported(old self, result, now) and @is_exact(now) }
+
   // The departures come first, or the listener's answers could ask for what has ended.
   departures = @drop_ended(now)
-  var sent = to_upstream<Channel, Group, Source>(departures + @upstream.tick(now))
-  for channel in @schedule.ticks.due_by(now) {
-    edit downstream = @downstream.get(channel) else panic("only a channel that's there has ticks")
-    for query in downstream.tick(now) { sent.push(:downstream(channel, query)) }
-    @schedule.update(channel, downstream)
+  answers = @upstream.tick(now)
+  spec first = departures
+  spec second = answers
+  reports = to_upstream<Channel, Group, Source>(departures + answers)
+  prove if (old self).is_watched(now) { @is_exact(now) }
+
+  sent = reports + @tick_gateways(now)
+  prove if (old self).is_watched(now) { @is_exact(now) }
+  prove every group: Group, source: Source {
+    any_wants(sent, group, source)
+        == (asks_for(first, group, source) or asks_for(second, group, source))
+      and any_drops(sent, group, source)
+        == (gives_up(first, group, source) or gives_up(second, group, source))
   }
 
   sent
+}
+
+fn Relay.tick_gateways(edit self, now: MonotonicTime) -> List<Outgoing<Channel, Group, Source>> {
+  claim @keeps_watch(old self, now) and @keeps_feeds(old self, now)
+  claim identical(@upstream, old @upstream)
+    and every message in result { message is :downstream(_, _) }
+
+  var sent = List<Outgoing<Channel, Group, Source>>()
+  for channel in @schedule.ticks.due_by(now) {
+    invariant @keeps_watch(old self, now) and @keeps_feeds(old self, now)
+
+    for query in @tick_gateway(channel, now) { sent.push(:downstream(channel, query)) }
+  }
+
+  sent
+}
+
+fn Relay.tick_gateway(
+  edit self,
+  channel: Channel,
+  now: MonotonicTime,
+) -> List<Query<Group, Source>> {
+  claim @keeps_watch(old self, now) and @keeps_feeds(old self, now)
+  claim identical(@upstream, old @upstream)
+
+  edit downstream = @downstream.get(channel) else panic("only a channel that's there has ticks")
+  queries = downstream.tick(now)
+  @schedule.update(channel, downstream)
+  queries
 }
 
 // Returns the departures for all that has ended on its last channel.
 fn Relay.drop_ended(edit self, now: MonotonicTime) -> List<Report<Group, Source>> {
-  var departures = List<Report<Group, Source>>()
-  for channel in @schedule.ends.due_by(now) {
-    edit downstream = @downstream.get(channel) else panic("only a channel that's there has feeds")
-    departures.append(@upstream.follow_all(channel, downstream.take_ended(now), now))
-    @schedule.update(channel, downstream)
+  claim @keeps_watch(old self, now) and @keeps_gateways(old self)
+  claim if (old self).is_watched(now) {
+    @upstream.has_dropped(old @upstream, result) and @is_exact(now)
   }
 
+  var departures = List<Report<Group, Source>>()
+  due = @schedule.ends.due_by(now)
+  for at, channel in due {
+    invariant @keeps_watch(old self, now) and @keeps_gateways(old self)
+    invariant if (old self).is_watched(now) { @upstream.has_dropped(old @upstream, departures) }
+    invariant if (old self).is_watched(now) {
+      every other, downstream in @downstream { downstream.is_exact(now) or due[at..].has(other) }
+    }
+
+    departures.append(@drop_ended_on(channel, now))
+  }
+
+  proof exact_if_channels_are(self, now)
   departures
 }
 
+fn Relay.drop_ended_on(
+  edit self,
+  channel: Channel,
+  now: MonotonicTime,
+) -> List<Report<Group, Source>> {
+  claim @keeps_watch(old self, now) and @keeps_gateways(old self)
+  claim every other: Channel {
+    other == channel or identical(@downstream.get(other), (old @downstream).get(other))
+  }
+
+  claim if (old self).is_watched(now) {
+    @upstream.has_dropped(old @upstream, result)
+      and @downstream.get(channel) is some(downstream)
+      and downstream.is_exact(now)
+  }
+
+  edit downstream = @downstream.get(channel) else panic("only a channel that's there has feeds")
+  ended = downstream.take_ended(now)
+  @schedule.update(channel, downstream)
+  @upstream.follow_all(channel, ended, now)
+}
+
 fn to_upstream<Channel: Key + Copy + Owned, Group: Key + Copy + Owned, Source: Key + Copy + Owned>(
-  take reports: List<Report<Group, Source>>,
+  reports: [Report<Group, Source>],
 ) -> List<Outgoing<Channel, Group, Source>> {
-  var sent = List<Outgoing<Channel, Group, Source>>()
-  for report in take reports { sent.push(:upstream(report)) }
-  sent
+  claim every group: Group, source: Source {
+    any_wants(result, group, source) == asks_for(reports, group, source)
+      and any_drops(result, group, source) == gives_up(reports, group, source)
+  }
+
+  reports.map(report => :upstream(report))
 }
 
 fn Schedule.update<Channel: Key + Copy + Owned, Group: Key + Copy + Owned, Source: Key + Copy + Owned>(
@@ -245,6 +381,147 @@ fn Schedule.update<Channel: Key + Copy + Owned, Group: Key + Copy + Owned, Sourc
   downstream: Downstream<Group, Source>,
 ) {
   @ticks.set(channel, downstream.gateway.next_tick())
-  @ends.set(channel, downstream.relayed.next_due())
+  @ends.set(channel, downstream.next_end())
   @changes.bring_forward(channel, downstream.gateway.next_change())
+}
+
+spec fn Schedule.covers<Channel: Key + Copy + Owned, Group: Key + Copy + Owned, Source: Key + Copy + Owned>(
+  self,
+  channel: Channel,
+  downstream: Downstream<Group, Source>,
+) -> Bool {
+  @ticks.is_due(channel, downstream.gateway.next_tick())
+    and @ends.is_due(channel, downstream.next_end())
+    and @changes.is_due(channel, downstream.gateway.next_change())
+}
+
+// No change from `now` on can be missed. That's always so, unless the caller's clock goes backward.
+pub spec fn Relay.is_watched(self, now: MonotonicTime) -> Bool {
+  (every _, downstream in @downstream { downstream.is_watched(now) })
+    and every channel, _ in @removed { @schedule.changes.is_due(channel, now) }
+}
+
+pub spec fn Relay.forwards_anywhere(
+  self,
+  group: Group,
+  source: Source,
+  now: MonotonicTime,
+) -> Bool {
+  any channel: Channel { @forwards(channel, group, source, now) }
+}
+
+// Upstream it wants exactly what at least one channel forwards.
+pub spec fn Relay.is_exact(self, now: MonotonicTime) -> Bool {
+  every group: Group, source: Source {
+    @listener().wants(group, source) == @forwards_anywhere(group, source, now)
+  }
+}
+
+// The reports name all that has changed in what it wants upstream. None asks for a source that has
+// ended everywhere, or drops one that's forwarded anywhere.
+pub spec fn Relay.has_reported(
+  self,
+  before: Relay<Channel, Group, Source>,
+  sent: [Outgoing<Channel, Group, Source>],
+  now: MonotonicTime,
+) -> Bool {
+  every group: Group, source: Source {
+    (is_joined, is_dropped) = (any_wants(sent, group, source), any_drops(sent, group, source))
+    is_truthful = if @forwards_anywhere(group, source, now) {
+      not is_dropped
+    } else {
+      not is_joined
+    }
+
+    is_truthful
+      and @listener().wants(group, source)
+        == (is_joined or (before.listener().wants(group, source) and not is_dropped))
+  }
+}
+
+// The changes that the caller has collected say that this channel forwards this source.
+pub spec fn Relay.has_told(self, channel: Channel, group: Group, source: Source) -> Bool {
+  if @removed.get(channel) is some(told) { return feeds.has(told, group, source) }
+  @gateway(channel) is some(gateway) and feeds.has(gateway.watch.told, group, source)
+}
+
+pub spec fn Relay.keeps_watch(
+  self,
+  before: Relay<Channel, Group, Source>,
+  now: MonotonicTime,
+) -> Bool {
+  (if before.is_watched(now) { @is_watched(now) })
+    and every channel: Channel, group: Group, source: Source {
+      @has_told(channel, group, source) == before.has_told(channel, group, source)
+    }
+}
+
+// The other channels' gateways are just as they were.
+spec fn Relay.keeps_others(self, before: Relay<Channel, Group, Source>, channel: Channel) -> Bool {
+  every other: Channel {
+    other == channel or identical(@gateway(other), before.gateway(other))
+  }
+}
+
+spec fn Relay.keeps_gateways(self, before: Relay<Channel, Group, Source>) -> Bool {
+  every channel: Channel { identical(@gateway(channel), before.gateway(channel)) }
+}
+
+spec fn Relay.keeps_feeds(self, before: Relay<Channel, Group, Source>, now: MonotonicTime) -> Bool {
+  every channel: Channel, group: Group, source: Source {
+    @forwards(channel, group, source, now) == before.forwards(channel, group, source, now)
+  }
+}
+
+spec fn any_wants<Channel: Key + Copy + Owned, Group: Key + Copy + Owned, Source: Key + Copy + Owned>(
+  sent: [Outgoing<Channel, Group, Source>],
+  group: Group,
+  source: Source,
+) -> Bool {
+  any message in sent {
+    message is :upstream(report) and report.group == group and report.wanted.has(source)
+  }
+}
+
+spec fn any_drops<Channel: Key + Copy + Owned, Group: Key + Copy + Owned, Source: Key + Copy + Owned>(
+  sent: [Outgoing<Channel, Group, Source>],
+  group: Group,
+  source: Source,
+) -> Bool {
+  any message in sent {
+    message is :upstream(report) and report.group == group and report.dropped.has(source)
+  }
+}
+
+proof fn wants_all_forwarded<Channel: Key + Copy + Owned, Group: Key + Copy + Owned, Source: Key + Copy + Owned>(
+  relay: Relay<Channel, Group, Source>,
+  now: MonotonicTime,
+) {
+  claim every group: Group, source: Source {
+    if relay.is_watched(now) and relay.forwards_anywhere(group, source, now) {
+      relay.listener().wants(group, source)
+    }
+  }
+
+  prove every channel: Channel, group: Group, source: Source {
+    if relay.is_watched(now) and relay.forwards(channel, group, source, now) {
+      relay.upstream.routes.has(channel, group, source)
+    }
+  }
+}
+
+proof fn exact_if_channels_are<Channel: Key + Copy + Owned, Group: Key + Copy + Owned, Source: Key + Copy + Owned>(
+  relay: Relay<Channel, Group, Source>,
+  now: MonotonicTime,
+) {
+  spec are_exact = every _, downstream in relay.downstream { downstream.is_exact(now) }
+
+  claim if are_exact { relay.is_exact(now) }
+
+  prove every channel: Channel, group: Group, source: Source {
+    if are_exact {
+      relay.upstream.routes.has(channel, group, source)
+        == relay.forwards(channel, group, source, now)
+    }
+  }
 }

@@ -1,7 +1,7 @@
 // A relay's upstream side: a listener that wants whatever any downstream channel carries.
 
-import ./feeds { Change }
-import ./listener { Listener }
+import ./feeds { Change, any_starts, any_stops }
+import ./listener { Listener, asks_for, gives_up }
 import ./message { Query, Report }
 import ./routes { Routes }
 import ./timing { Draw, Timing }
@@ -10,6 +10,9 @@ pub type Upstream<Channel: Key + Copy + Owned, Group: Key + Copy + Owned, Source
   pub readonly listener: Listener<Group, Source>,
   pub readonly routes: Routes<Channel, Group, Source>,
 }
+  claim every group: Group, source: Source {
+    @listener.wants(group, source) == @routes.is_carried(group, source)
+  }
 
 pub fn Upstream.new(timing: Timing) -> Upstream<Channel, Group, Source> {
   Upstream { listener: Listener.new(timing), routes: Routes.new() }
@@ -23,6 +26,34 @@ pub fn Upstream.follow(
   change: Change<Group, Source>,
   now: MonotonicTime,
 ) -> Report<Group, Source>? {
+  proved require every source: Source {
+    if @routes.has(channel, change.group, source) {
+      not change.started.has(source)
+    } else {
+      not change.stopped.has(source)
+    }
+  }
+
+  claim every other: Channel, group: Group, source: Source {
+    had = (old @routes).has(other, group, source)
+    @routes.has(other, group, source)
+      == if other == channel and group == change.group {
+        change.started.has(source) or (had and not change.stopped.has(source))
+      } else {
+        had
+      }
+  }
+
+  claim every group: Group, source: Source {
+    (was_wanted, is_wanted) = ((old @listener).wants(group, source), @listener.wants(group, source))
+    if result is some(report) and report.group == group {
+      report.wanted.has(source) == (is_wanted and not was_wanted)
+        and report.dropped.has(source) == (was_wanted and not is_wanted)
+    } else {
+      is_wanted == was_wanted
+    }
+  }
+
   @routes.toggle(channel, change.group, change.started)
   @routes.toggle(channel, change.group, change.stopped)
   stopped = @routes.uncarried(change.group, change.stopped)
@@ -35,8 +66,23 @@ pub fn Upstream.follow_all(
   changes: [Change<Group, Source>],
   now: MonotonicTime,
 ) -> List<Report<Group, Source>> {
+  proved require feeds.names_groups_once(changes)
+  proved require every group: Group, source: Source {
+    if @routes.has(channel, group, source) {
+      not any_starts(changes, group, source)
+    } else {
+      not any_stops(changes, group, source)
+    }
+  }
+
+  claim @has_followed(old self, channel, changes)
+  claim if feeds.starts_nothing(changes) { @has_dropped(old self, result) }
+
   var reports = List<Report<Group, Source>>()
-  for change in changes {
+  for at, change in changes {
+    invariant @has_followed(old self, channel, changes[..at])
+    invariant if feeds.starts_nothing(changes) { @has_dropped(old self, reports) }
+
     if @follow(channel, change, now) is some(report) { reports.push(report) }
   }
 
@@ -48,5 +94,47 @@ pub fn Upstream.hear_query(edit self, query: Query<Group, Source>, now: Monotoni
 }
 
 pub fn Upstream.tick(edit self, now: MonotonicTime) -> List<Report<Group, Source>> {
+  claim identical(@routes, old @routes)
+  claim every group: Group, source: Source {
+    is_wanted = @listener.wants(group, source)
+    is_wanted == (old @listener).wants(group, source)
+      and if is_wanted {
+        not gives_up(result, group, source)
+      } else {
+        not asks_for(result, group, source)
+      }
+  }
+
   @listener.tick(now)
+}
+
+spec fn Upstream.has_followed(
+  self,
+  before: Upstream<Channel, Group, Source>,
+  channel: Channel,
+  changes: [Change<Group, Source>],
+) -> Bool {
+  every other: Channel, group: Group, source: Source {
+    had = before.routes.has(other, group, source)
+    @routes.has(other, group, source)
+      == if other == channel {
+        any_starts(changes, group, source) or (had and not any_stops(changes, group, source))
+      } else {
+        had
+      }
+  }
+}
+
+// It wants nothing new, and the reports are the departures for just what it no longer wants.
+pub spec fn Upstream.has_dropped(
+  self,
+  before: Upstream<Channel, Group, Source>,
+  reports: [Report<Group, Source>],
+) -> Bool {
+  every group: Group, source: Source {
+    (was_wanted, is_wanted) = (before.listener.wants(group, source), @listener.wants(group, source))
+    (was_wanted or not is_wanted)
+      and not asks_for(reports, group, source)
+      and gives_up(reports, group, source) == (was_wanted and not is_wanted)
+  }
 }

@@ -29,9 +29,7 @@ pub fn Watch.new(take told: Feeds<Group, Source>, now: MonotonicTime) -> Watch<G
 // Notes that these sources may start or stop at `time`.
 pub fn Watch.note(edit self, group: Group, sources: Filter<Source>, time: MonotonicTime) {
   claim identical(@told, old @told) and @keeps_timers(old self)
-  claim @idle_since is not none or every source: Source {
-    if sources.has(source) { @is_due(group, source, time) }
-  }
+  claim @has_noted(group, sources, time)
 
   if @idle_since is not none { return }
   match sources {
@@ -56,6 +54,7 @@ pub fn Watch.take_changes(
   interests: Interests<Group, Source>,
   now: MonotonicTime,
 ) -> List<Change<Group, Source>> {
+  claim feeds.names_groups_once(result)
   claim feeds.lead_to(result, old @told, @told) and @idle_since is none
   claim if (old self).follows(interests, now) {
     @follows(interests, now)
@@ -66,6 +65,8 @@ pub fn Watch.take_changes(
   due = @take_due(interests, now)
   spec waiting = self
   for group, sources in due {
+    invariant feeds.names_groups_once(changes)
+      and every change in changes { not _rest.has(change.group) }
     invariant @keeps_timers(waiting) and feeds.lead_to(changes, old @told, @told)
     invariant every other: Group, source: Source {
       if not _rest.has(other) and feeds.has(due, other, source) {
@@ -273,7 +274,18 @@ spec fn Watch.is_due(self, group: Group, source: Source, time: MonotonicTime) ->
     or @timers.is_due(Subject { group, source: none }, time)
 }
 
-spec fn Watch.keeps_timers(self, before: Watch<Group, Source>) -> Bool {
+pub spec fn Watch.has_noted(
+  self,
+  group: Group,
+  sources: Filter<Source>,
+  time: MonotonicTime,
+) -> Bool {
+  @idle_since is not none or every source: Source {
+    if sources.has(source) { @is_due(group, source, time) }
+  }
+}
+
+pub spec fn Watch.keeps_timers(self, before: Watch<Group, Source>) -> Bool {
   @idle_since == before.idle_since and every subject: Subject<Group, Source>, time: MonotonicTime {
     if before.timers.is_due(subject, time) { @timers.is_due(subject, time) }
   }
