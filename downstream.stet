@@ -93,6 +93,10 @@ pub fn Downstream.take_ended(edit self, now: MonotonicTime) -> List<Change<Group
 }
 
 pub fn Downstream.take_changes(edit self, now: MonotonicTime) -> List<Change<Group, Source>> {
+  claim feeds.lead_to(result, old @gateway.watch.told, @gateway.watch.told)
+  claim identical(@relayed, old @relayed) and @gateway.differs_only_in_watch(old @gateway)
+  claim if (old self).is_watched(now) { @is_watched(now) and @gateway.has_told_all(now) }
+
   @gateway.take_changes(now)
 }
 

@@ -111,13 +111,8 @@ pub fn Gateway.groups(self, now: MonotonicTime) -> List<Group> {
 pub fn Gateway.take_changes(edit self, now: MonotonicTime) -> List<Change<Group, Source>> {
   claim feeds.names_groups_once(result)
   claim feeds.lead_to(result, old @watch.told, @watch.told)
-  claim if (old self).is_watched(now) {
-    @is_watched(now) and every group: Group, source: Source {
-      feeds.has(@watch.told, group, source) == @forwards(group, source, now)
-    }
-  }
-
-  claim identical(self, Gateway { ..old self, watch: @watch })
+  claim if (old self).is_watched(now) { @is_watched(now) and @has_told_all(now) }
+  claim @differs_only_in_watch(old self)
 
   @watch.take_changes(@interests, now)
 }
@@ -125,10 +120,8 @@ pub fn Gateway.take_changes(edit self, now: MonotonicTime) -> List<Change<Group,
 // When to call `take_changes` next, which may be early but is never late. Ask again after each call
 // that edits the gateway.
 pub fn Gateway.next_change(self) -> MonotonicTime {
-  claim every group: Group, source: Source, time: MonotonicTime {
-    if @is_watched(time) and time < result {
-      feeds.has(@watch.told, group, source) == @forwards(group, source, time)
-    }
+  claim every time: MonotonicTime {
+    if @is_watched(time) and time < result { @has_told_all(time) }
   }
 
   @watch.next_due()
@@ -429,6 +422,17 @@ pub spec fn Gateway.general_query_due(self) -> MonotonicTime { @next_general_que
 
 // No change from `now` on can be missed.
 pub spec fn Gateway.is_watched(self, now: MonotonicTime) -> Bool { @watch.follows(@interests, now) }
+
+// The changes that have been collected add up to just what's forwarded.
+pub spec fn Gateway.has_told_all(self, now: MonotonicTime) -> Bool {
+  every group: Group, source: Source {
+    feeds.has(@watch.told, group, source) == @forwards(group, source, now)
+  }
+}
+
+pub spec fn Gateway.differs_only_in_watch(self, before: Gateway<Group, Source>) -> Bool {
+  identical(self, Gateway { ..before, watch: @watch })
+}
 
 pub spec fn Gateway.keeps_watch(self, before: Gateway<Group, Source>, now: MonotonicTime) -> Bool {
   identical(@watch.told, before.watch.told) and if before.is_watched(now) { @is_watched(now) }

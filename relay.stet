@@ -1,6 +1,8 @@
 // Joins one upstream channel to any number of downstream ones. It's a gateway on each of those, and
 // upstream it's a listener that wants all that they forward.
 
+part proofs/relay
+
 import ./downstream { Downstream }
 import ./feeds { Change, Feeds }
 import ./filter { Filter }
@@ -102,15 +104,66 @@ pub fn Relay.take_changes(
   edit self,
   now: MonotonicTime,
 ) -> List<ChannelChange<Channel, Group, Source>> {
-  var changes = List<ChannelChange<Channel, Group, Source>>()
-  for channel in @schedule.changes.due_by(now) {
-    for change in @take_changes_on(channel, now) {
-      Change { group, started, stopped } = change
-      changes.push(ChannelChange { channel, group, started, stopped })
-    }
+  claim if (old self).is_watched(now) {
+    @is_watched(now) and @has_told_all(now) and @has_told_just(old self, result)
   }
 
+  claim @differs_only_in_changes(old self)
+
+  var changes = List<ChannelChange<Channel, Group, Source>>()
+  due = @schedule.changes.due_by(now)
+  for at, channel in due {
+    invariant @differs_only_in_changes(old self)
+    invariant if (old self).is_watched(now) {
+      @is_watched(now) and @has_told_just(old self, changes)
+    }
+
+    invariant if (old self).is_watched(now) {
+      every other: Channel, group: Group, source: Source {
+        @has_told(other, group, source)
+          == if due[..at].has(other) {
+            (old self).forwards(other, group, source, now)
+          } else {
+            (old self).has_told(other, group, source)
+          }
+      }
+    }
+
+    spec before = self
+    found = on_channel(channel, @take_changes_on(channel, now))
+    prove @has_told_just(before, found) and @keeps_feeds(old self, now)
+    prove every other: Channel, group: Group, source: Source {
+      was_told = before.has_told(other, group, source)
+      if (old self).is_watched(now) and @has_told(other, group, source) != was_told {
+        was_told == (old self).has_told(other, group, source)
+      }
+    }
+
+    changes.append(found)
+  }
+
+  proof told_unless_due(old self, now)
+  prove @keeps_feeds(old self, now)
   changes
+}
+
+fn on_channel<Channel: Key + Copy + Owned, Group: Key + Copy + Owned, Source: Key + Copy + Owned>(
+  channel: Channel,
+  changes: [Change<Group, Source>],
+) -> List<ChannelChange<Channel, Group, Source>> {
+  claim every other: Channel, group: Group, source: Source {
+    any_starts_on(result, other, group, source)
+        == (other == channel and feeds.any_starts(changes, group, source))
+      and any_stops_on(result, other, group, source)
+        == (other == channel and feeds.any_stops(changes, group, source))
+  }
+
+  changes.map(change => ChannelChange {
+    channel,
+    group: change.group,
+    started: change.started,
+    stopped: change.stopped,
+  })
 }
 
 fn Relay.take_changes_on(
@@ -118,6 +171,19 @@ fn Relay.take_changes_on(
   channel: Channel,
   now: MonotonicTime,
 ) -> List<Change<Group, Source>> {
+  claim @differs_only_in_changes(old self) and if (old self).is_watched(now) { @is_watched(now) }
+  claim every other: Channel, group: Group, source: Source {
+    (was_told, is_told) =
+      ((old self).has_told(other, group, source), @has_told(other, group, source))
+    if other == channel {
+      feeds.any_starts(result, group, source) == (is_told and not was_told)
+        and feeds.any_stops(result, group, source) == (was_told and not is_told)
+        and if (old self).is_watched(now) { is_told == @forwards(channel, group, source, now) }
+    } else {
+      is_told == was_told
+    }
+  }
+
   if @removed.swap_remove(channel) is some(told) {
     @schedule.changes.cancel(channel)
     return feeds.stopping(told)
@@ -131,7 +197,15 @@ fn Relay.take_changes_on(
 
 // When to call `take_changes` next, which may be early but is never late. Ask again after each call
 // that edits the relay.
-pub fn Relay.next_change(self) -> MonotonicTime { @schedule.changes.next_due() }
+pub fn Relay.next_change(self) -> MonotonicTime {
+  claim every time: MonotonicTime {
+    if @is_watched(time) and time < result { @has_told_all(time) }
+  } by {
+    told_unless_due(self, time)
+  }
+
+  @schedule.changes.next_due()
+}
 
 // Starts a new gateway on a channel. Its first query is due at once.
 pub fn Relay.add_channel(
@@ -493,35 +567,60 @@ spec fn any_drops<Channel: Key + Copy + Owned, Group: Key + Copy + Owned, Source
   }
 }
 
-proof fn wants_all_forwarded<Channel: Key + Copy + Owned, Group: Key + Copy + Owned, Source: Key + Copy + Owned>(
-  relay: Relay<Channel, Group, Source>,
-  now: MonotonicTime,
-) {
-  claim every group: Group, source: Source {
-    if relay.is_watched(now) and relay.forwards_anywhere(group, source, now) {
-      relay.listener().wants(group, source)
-    }
-  }
-
-  prove every channel: Channel, group: Group, source: Source {
-    if relay.is_watched(now) and relay.forwards(channel, group, source, now) {
-      relay.upstream.routes.has(channel, group, source)
-    }
+// The changes that have been collected add up to just what's forwarded.
+pub spec fn Relay.has_told_all(self, now: MonotonicTime) -> Bool {
+  every channel: Channel, group: Group, source: Source {
+    @has_told(channel, group, source) == @forwards(channel, group, source, now)
   }
 }
 
-proof fn exact_if_channels_are<Channel: Key + Copy + Owned, Group: Key + Copy + Owned, Source: Key + Copy + Owned>(
-  relay: Relay<Channel, Group, Source>,
-  now: MonotonicTime,
-) {
-  spec are_exact = every _, downstream in relay.downstream { downstream.is_exact(now) }
+// The changes name just what the caller has newly been told.
+pub spec fn Relay.has_told_just(
+  self,
+  before: Relay<Channel, Group, Source>,
+  changes: [ChannelChange<Channel, Group, Source>],
+) -> Bool {
+  every channel: Channel, group: Group, source: Source {
+    (was_told, is_told) =
+      (before.has_told(channel, group, source), @has_told(channel, group, source))
+    any_starts_on(changes, channel, group, source) == (is_told and not was_told)
+      and any_stops_on(changes, channel, group, source) == (was_told and not is_told)
+  }
+}
 
-  claim if are_exact { relay.is_exact(now) }
-
-  prove every channel: Channel, group: Group, source: Source {
-    if are_exact {
-      relay.upstream.routes.has(channel, group, source)
-        == relay.forwards(channel, group, source, now)
+// All that decides what's sent is just as it was.
+spec fn Relay.differs_only_in_changes(self, before: Relay<Channel, Group, Source>) -> Bool {
+  identical(@upstream, before.upstream)
+    and identical(@schedule.ticks, before.schedule.ticks)
+    and identical(@schedule.ends, before.schedule.ends)
+    and every channel: Channel {
+      match (@downstream.get(channel), before.downstream.get(channel)) {
+        (some(downstream), some(was)) => identical(downstream.relayed, was.relayed)
+          and downstream.gateway.differs_only_in_watch(was.gateway)
+        (none, none) => true
+        else => false
+      }
     }
+}
+
+pub spec fn any_starts_on<Channel: Key + Copy + Owned, Group: Key + Copy + Owned, Source: Key + Copy + Owned>(
+  changes: [ChannelChange<Channel, Group, Source>],
+  channel: Channel,
+  group: Group,
+  source: Source,
+) -> Bool {
+  any change in changes {
+    change.channel == channel and change.group == group and change.started.has(source)
+  }
+}
+
+pub spec fn any_stops_on<Channel: Key + Copy + Owned, Group: Key + Copy + Owned, Source: Key + Copy + Owned>(
+  changes: [ChannelChange<Channel, Group, Source>],
+  channel: Channel,
+  group: Group,
+  source: Source,
+) -> Bool {
+  any change in changes {
+    change.channel == channel and change.group == group and change.stopped.has(source)
   }
 }
