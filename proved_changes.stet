@@ -51,7 +51,10 @@ pub fn Follower.collect(edit self) {
   apply_all(edit @kept, @gateway.take_changes(@now))
 }
 
-fn apply_all(edit kept: Feeds<Int, Int>, changes: [Change<Int, Int>]) {
+pub fn apply_all<Group: Key + Copy + Owned>(
+  edit kept: Feeds<Group, Int>,
+  changes: [Change<Group, Int>],
+) {
   claim is_applied(changes, old kept, kept)
 
   for at, change in changes {
@@ -61,12 +64,12 @@ fn apply_all(edit kept: Feeds<Int, Int>, changes: [Change<Int, Int>]) {
   }
 }
 
-spec fn is_applied(
-  changes: [Change<Int, Int>],
-  before: Feeds<Int, Int>,
-  after: Feeds<Int, Int>,
+spec fn is_applied<Group: Key + Copy + Owned>(
+  changes: [Change<Group, Int>],
+  before: Feeds<Group, Int>,
+  after: Feeds<Group, Int>,
 ) -> Bool {
-  every group: Int, source: Int {
+  every group: Group, source: Int {
     (starts, stops) = (any_starts(changes, group, source), any_stops(changes, group, source))
     (starts and stops)
       or feeds.has(after, group, source)

@@ -322,6 +322,8 @@ pub fn Relay.hear_upstream_query(
   now: MonotonicTime,
   draw: Draw,
 ) {
+  claim @keeps_watch(old self, now) and @keeps_gateways(old self)
+
   @upstream.hear_query(query, now, draw)
 }
 
