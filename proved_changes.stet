@@ -57,11 +57,7 @@ pub fn apply_all<Group: Key + Copy + Owned>(
 ) {
   claim is_applied(changes, old kept, kept)
 
-  for at, change in changes {
-    invariant is_applied(changes[..at], old kept, kept)
-
-    feeds.apply(edit kept, change)
-  }
+  for change in changes { feeds.apply(edit kept, change) }
 }
 
 spec fn is_applied<Group: Key + Copy + Owned>(

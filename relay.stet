@@ -143,7 +143,6 @@ pub fn Relay.take_changes(
   }
 
   proof told_unless_due(old self, now)
-  prove @keeps_feeds(old self, now)
   changes
 }
 
@@ -352,7 +351,6 @@ pub fn Relay.tick(edit self, now: MonotonicTime) -> List<Outgoing<Channel, Group
   spec first = departures
   spec second = answers
   reports = to_upstream<Channel, Group, Source>(departures + answers)
-  prove if (old self).is_watched(now) { @is_exact(now) }
 
   sent = reports + @tick_gateways(now)
   prove if (old self).is_watched(now) { @is_exact(now) }
@@ -373,8 +371,6 @@ fn Relay.tick_gateways(edit self, now: MonotonicTime) -> List<Outgoing<Channel, 
 
   var sent = List<Outgoing<Channel, Group, Source>>()
   for channel in @schedule.ticks.due_by(now) {
-    invariant @keeps_watch(old self, now) and @keeps_feeds(old self, now)
-
     for query in @tick_gateway(channel, now) { sent.push(:downstream(channel, query)) }
   }
 

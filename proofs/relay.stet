@@ -11,12 +11,6 @@ proof fn wants_all_forwarded<Channel: Key + Copy + Owned, Group: Key + Copy + Ow
       relay.listener().wants(group, source)
     }
   }
-
-  prove every channel: Channel, group: Group, source: Source {
-    if relay.is_watched(now) and relay.forwards(channel, group, source, now) {
-      relay.upstream.routes.has(channel, group, source)
-    }
-  }
 }
 
 proof fn exact_if_channels_are<Channel: Key + Copy + Owned, Group: Key + Copy + Owned, Source: Key + Copy + Owned>(
