@@ -234,3 +234,17 @@ test "channels that come and go leave nothing behind but what the caller was tol
   expect rig.changes(20s) == [stopped_on("A", Filter.only([1]))]
   expect rig.relay.removed.is_empty() and rig.relay.schedule.changes.names() == ["B"]
 }
+
+test "a relay works up to the ends of the clock" {
+  now = each(MonotonicTime.distant_past(), MonotonicTime.distant_future() - 1us)
+  end = MonotonicTime.distant_future()
+  var relay = Relay<Text, Text, Int>.new()
+  relay.add_channel("A", 5, now)
+  expect relay.hear_report("A", join([1]), now) == [:upstream(join([1]))]
+  expect relay.take_changes(now) == [started_on("A", Filter.only([1]))]
+
+  expect relay.tick(end).has(:upstream(departure([1])))
+  expect relay.hear_report("A", join([2]), end).is_empty()
+  expect relay.take_changes(end) == [stopped_on("A", Filter.only([1]))]
+  expect relay.remove_channel("A", end).is_empty() and relay.take_changes(end).is_empty()
+}
