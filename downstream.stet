@@ -15,10 +15,13 @@ pub fn Downstream.new(
   take gateway: Gateway<Group, Source>,
   now: MonotonicTime,
 ) -> Downstream<Group, Source> {
-  proved require gateway.interests.is_empty() and gateway.is_watched(now)
+  claim identical(result.gateway, old gateway)
 
-  claim identical(result.gateway, old gateway) and result.is_watched(now)
-  claim every group: Group, source: Source { not result.is_relayed(group, source) }
+  // A `proved require` would have each user prove the whole package again, for their own types.
+  claim if (old gateway).interests.is_empty() and (old gateway).is_watched(now) {
+    result.is_watched(now)
+      and every group: Group, source: Source { not result.is_relayed(group, source) }
+  }
 
   // A watch only keeps timers once it has been asked.
   var relayed = Watch<Group, Source>.new(Map(), now)

@@ -222,6 +222,7 @@ pub fn Relay.add_channel(
   if @downstream.has(channel) { fail :name_in_use }
   var gateway = Gateway<Group, Source>.new(id, now, timing)
   if @removed.swap_remove(channel) is some(told) { gateway.inherit(told, now) }
+  prove gateway.interests.is_empty() and gateway.is_watched(now)
   downstream = Downstream.new(gateway, now)
   @schedule.update(channel, downstream)
   @downstream[channel] = downstream
@@ -248,7 +249,9 @@ pub fn Relay.remove_channel(
     @schedule.changes.bring_forward(channel, now)
   }
 
-  departures = @upstream.follow_all(channel, feeds.stopping(downstream.relayed.told), now)
+  ended = feeds.stopping(downstream.relayed.told)
+  prove @upstream.could_have(channel, ended) and feeds.starts_nothing(ended)
+  departures = @upstream.follow_all(channel, ended, now)
   prove @upstream.has_dropped(old @upstream, departures)
 
   // If a tick is overdue, a source of this channel may only seem to have another.

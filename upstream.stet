@@ -26,22 +26,10 @@ pub fn Upstream.follow(
   change: Change<Group, Source>,
   now: MonotonicTime,
 ) -> Report<Group, Source>? {
-  proved require every source: Source {
-    if @routes.has(channel, change.group, source) {
-      not change.started.has(source)
-    } else {
-      not change.stopped.has(source)
-    }
-  }
-
   claim every other: Channel, group: Group, source: Source {
-    had = (old @routes).has(other, group, source)
-    @routes.has(other, group, source)
-      == if other == channel and group == change.group {
-        change.started.has(source) or (had and not change.stopped.has(source))
-      } else {
-        had
-      }
+    is_named = change.started.has(source) or change.stopped.has(source)
+    is_toggled = other == channel and group == change.group and is_named
+    @routes.has(other, group, source) == ((old @routes).has(other, group, source) != is_toggled)
   }
 
   claim every group: Group, source: Source {
@@ -54,10 +42,13 @@ pub fn Upstream.follow(
     }
   }
 
-  @routes.toggle(channel, change.group, change.started)
-  @routes.toggle(channel, change.group, change.stopped)
-  stopped = @routes.uncarried(change.group, change.stopped)
-  @listener.apply(Change { ..change, stopped }, now)
+  changed = change.started.union(change.stopped)
+  @routes.toggle(channel, change.group, changed)
+  stopped = @routes.uncarried(change.group, changed)
+  @listener.apply(
+    Change { group: change.group, started: changed.difference(stopped), stopped },
+    now,
+  )
 }
 
 pub fn Upstream.follow_all(
@@ -66,22 +57,15 @@ pub fn Upstream.follow_all(
   changes: [Change<Group, Source>],
   now: MonotonicTime,
 ) -> List<Report<Group, Source>> {
-  proved require feeds.names_groups_once(changes)
-  proved require every group: Group, source: Source {
-    if @routes.has(channel, group, source) {
-      not any_starts(changes, group, source)
-    } else {
-      not any_stops(changes, group, source)
-    }
-  }
+  spec fit = (old self).could_have(channel, changes)
 
-  claim @has_followed(old self, channel, changes)
-  claim if feeds.starts_nothing(changes) { @has_dropped(old self, result) }
+  claim if fit { @has_followed(old self, channel, changes) }
+  claim if fit and feeds.starts_nothing(changes) { @has_dropped(old self, result) }
 
   var reports = List<Report<Group, Source>>()
   for at, change in changes {
-    invariant @has_followed(old self, channel, changes[..at])
-    invariant if feeds.starts_nothing(changes) { @has_dropped(old self, reports) }
+    invariant if fit { @has_followed(old self, channel, changes[..at]) }
+    invariant if fit and feeds.starts_nothing(changes) { @has_dropped(old self, reports) }
 
     if @follow(channel, change, now) is some(report) { reports.push(report) }
   }
@@ -106,6 +90,17 @@ pub fn Upstream.tick(edit self, now: MonotonicTime) -> List<Report<Group, Source
   }
 
   @listener.tick(now)
+}
+
+// The changes start only what the channel doesn't carry, and stop only what it does.
+pub spec fn Upstream.could_have(self, channel: Channel, changes: [Change<Group, Source>]) -> Bool {
+  feeds.names_groups_once(changes) and every group: Group, source: Source {
+    if @routes.has(channel, group, source) {
+      not any_starts(changes, group, source)
+    } else {
+      not any_stops(changes, group, source)
+    }
+  }
 }
 
 spec fn Upstream.has_followed(
