@@ -1,11 +1,12 @@
 # Who Is Still Listening
 
-A Stet package that tracks which groups and sources anyone on a shared channel wants, so that a gateway forwards a feed only while somebody behind it cares. It runs both sides: listeners state an include or exclude list for each group, and gateways merge those into timed filters, check who remains when one leaves, and elect one of their number to do the asking.
+A Stet package that tracks which groups and sources anyone on a shared channel wants, so that a gateway forwards a feed only while somebody behind it cares. It runs both sides: listeners state an include or exclude list for each group, and gateways merge those into timed filters, check who remains when one leaves, and elect one of their number to do the asking. A relay does both, to fetch from an upstream channel just what its downstream ones want.
 
 The method and the default times are those of IGMPv3 and MLDv2, but the messages aren't. They're plain values, which you can write as JSON or bytes, and groups and sources are of any key types that you like.
 
     stet add PATH/TO/THIS/FOLDER net/listening   # in your project
     stet run demo/main.stet                      # here: a whole channel, with its event loop
+    stet run demo/relay.stet                     # here: a relay between a gateway and two rooms
 
 ```stet
 import net/listening { Filter, Gateway, Listener, draws }
@@ -39,7 +40,7 @@ fn main() {
 ```
 
 ## Using it
-The package does no input or output, and reads no clock. Send whatever a call returns to everyone on the channel, pass in what arrives, and call `tick` at the time that `next_tick()` gives, which any editing call may change. Give every node the same timing, and tick a new gateway before you pass it anything, or a wanted feed may pause for minutes (NOTES.md).
+The package does no input or output, and reads no clock. Send whatever a call returns to everyone on the channel, pass in what arrives, and call `tick` at the time that `next_tick()` gives, which any editing call may change. Times must never go backward. Give every node on a channel the same timing, and tick a new gateway before you pass it anything, or a wanted feed may pause for minutes (NOTES.md).
 
 | Listener | |
 |-|-|
@@ -56,7 +57,8 @@ The package does no input or output, and reads no clock. Send whatever a call re
 | `hear_report(report, now)` | Merges a report, and returns a check if one is needed. |
 | `hear_query(query, now)` | Takes in another gateway's query. |
 | `tick(now)`, `next_tick()` | Returns the queries that are due. |
-| `filter(group, now)`, `next_expiry(group, now)`, `groups(now)` | What to subscribe to upstream, and when to look again. |
+| `take_changes(now)`, `next_change()` | Returns what has changed since it was last asked, and says when to ask next. |
+| `filter(group, now)`, `next_expiry(group, now)`, `groups(now)` | All that's forwarded, and when that next shrinks. |
 | `deadline(group, source)`, `is_querier(now)` | When a source ends, and whether this gateway is asking. |
 
 A `Filter` is `only(sources)`, `all_but(sources)`, `everything()` or `nothing()`. If several parts of a program share a listener, give it the `union` of their filters.
@@ -76,8 +78,63 @@ Nothing is authenticated, and memory grows with what's reported, so on a channel
 
 `forwards` takes two hash lookups, or about 70 to 110 ns among a million groups (bench/main.stet). A message with an include list costs time in proportion to that list, and one with an exclude list also walks its group's listed sources. So does each call of `filter` or `next_expiry`.
 
+## Changes
+`take_changes` returns a `Change { group, started, stopped }` for each group that differs from when you last asked, in any order. Renewals, and changes that cancel out, give nothing, and it doesn't matter how late the ticks are. To keep a table, start it empty and call `filter.update(change.started, change.stopped)` on the group's filter. Ask again at `next_change()`, which may be early but is never late, and which any editing call may change.
+
+A gateway that's never asked keeps nothing for this. One that has been keeps a copy of what it last told you, and a timer for each listed source. Changes that come and go uncollected are freed by its ticks.
+
+## A relay
+A relay is an ordinary gateway on each of its downstream channels, which you name by keys of any type. On the upstream channel it's an ordinary listener that wants all that they forward. Each channel has its own timing and election.
+
+```stet
+import net/listening { Filter, Listener, Outgoing, Relay }
+
+fn send(messages: [Outgoing<Text, Text, Text>]) {
+  for message in messages {
+    match message {
+      :upstream(report) => Console.print("upstream: a report on {report.group}")
+      :downstream(channel, query) => Console.print("{channel}: a query from {query.from}")
+    }
+  }
+}
+
+fn main() {
+  now = Clock.monotonic()
+  var relay = Relay<Text, Text, Text>.new()  // The types of channels, groups and sources.
+  relay.add_channel("bar", 1, now)
+  relay.add_channel("lounge", 1, now)
+  send(relay.tick(now))  // A query on each.
+
+  // Ann is in the bar.
+  var ann = Listener<Text, Text>.new()
+  if ann.listen("match", Filter.only(["goal"]), now) is some(report) {
+    send(relay.hear_report("bar", report, now))  // The upstream join.
+  }
+
+  Console.print(relay.forwards_to("match", "goal", now).join(", "))  // bar
+  send(relay.remove_channel("bar", now + 1s))  // The upstream departure.
+}
+```
+
+| Relay | |
+|-|-|
+| `Relay.new(timing)` | The timing is the upstream channel's, and is optional. |
+| `add_channel(channel, id, now, timing)` | Starts a gateway, as `Gateway.new` does. If the name is in use, it fails with `:name_in_use` and changes nothing. |
+| `remove_channel(channel, now)` | Ends its feeds and queries, and returns the upstream departures. |
+| `forwards_to(group, source, now)` | The channels to forward a message to, whether or not the relay is the querier there. |
+| `hear_report(channel, report, now)` | Returns any check for that channel, and any upstream join. |
+| `hear_query(channel, query, now)` | Takes in another gateway's query from a downstream channel. |
+| `hear_upstream_query(query, now, draw)` | Plans an answer. Other listeners' upstream reports needn't be passed in. |
+| `tick(now)`, `next_tick()` | Returns the departures, answers, repeats and queries that are due. Some ticks have none. |
+| `take_changes(now)`, `next_change()` | As a gateway's, but each is a `ChannelChange`, which has a `channel` too. |
+| `gateway(channel)`, `listener()`, `channels()` | Its parts, to read. |
+
+A message for an unknown channel, or its removal, is ignored.
+
+With include lists, a change costs time in proportion to its own sources, times the logarithm of how many are held. Following 100,000 feeds from join to timeout, and collecting changes after every call, takes 0.3 to 0.8 s, whether they share a group or are spread over 1,000 channels (test/scale.stet). A change with an exclude list also walks the sources that any channel lists for its group, and a source that channels exclude may cost a step for each of them.
+
 ## What's proved
-These are proved with Ints for groups and sources.
+These are proved with Ints for channels, groups and sources.
 
 **A source that a listener wants stays forwarded** (proved_channel.stet). That's at every moment, once the listener's join has had time to arrive, and at any gateway, whether or not it's asking. It holds from one general query to the next and through takeovers, whatever other listeners exclude or drop, however their departures overlap, and in any order of delivery. A gateway that restarts, and is ticked at once, forwards it again after a response time, a round trip and a tick's lateness. The proof assumes that:
 - Every query reaches the listener, and every report of its own reaches the gateway. So it doesn't cover lost messages, or a listener that starts while a query is on its way.
@@ -91,6 +148,14 @@ These are in proved.stet:
 - **A departure is checked.** The querier checks every source that's dropped, even one that it isn't forwarding, unless its own check for that source is still running and unanswered. Any other gateway that hears the check ends the feed within the check's timeout, if no report renews it. That a feed still ends when a stale report arrives after the check is only tested.
 - From any state of the querier and a listener, a single departure costs a source no time, or it's renewed in full before it ends. From any state of a gateway, the answers to a general query unblock all that's wanted.
 - `filter` agrees with `forwards`, and holds until `next_expiry` if nothing more is heard.
+
+These hold after any calls, in any order, however late the ticks are, if times never go backward (proved_changes.stet, proved_relay.stet and the claims in relay.stet):
+- **A table that starts empty and applies every change agrees with what's forwarded,** each time that changes are collected, and at every moment before `next_change()`. That goes for a gateway, and for a relay whose channels come and go. The changes name no source that hasn't changed, and a gateway's name no group twice.
+- **A relay wants upstream exactly what at least one of its channels forwards,** after each tick or removal, and at every moment before `next_tick()`. While a tick is overdue, it still wants all of that.
+- No upstream report asks for a source that has ended everywhere, or drops one that's forwarded anywhere. A report, a tick or a removal that changes what's wanted upstream returns the joins and departures for it.
+- `forwards_to` names just the channels whose gateways forward the source.
+- Adding, removing or hearing from one channel leaves every other's gateway as it was, and an upstream query leaves them all. A downstream query leaves the upstream listener as it was. Adding is refused exactly when the name is in use, and then changes nothing.
+- Collecting changes leaves the upstream listener, every deadline and election, and all that's waiting to be sent as they were.
 
 These are claims on single calls:
 - Only a report that wants a source starts or prolongs it. A report shortens a source only at the querier, which then returns a check that asks about it. Another gateway that hears an unanswered check ends the source within that check's timeout.
@@ -106,5 +171,10 @@ These are claims on single calls:
   - Nothing wanted is cut off as listeners and gateways crash and restart, or by up to robustness − 1 lost messages in each timeout. Losses and crashes are tested apart, since a loss during a takeover can pause a feed for about a query interval.
   - Feeds come back after ticks have been minutes late.
   - Slow queries and quick reports do no harm, if everyone hears each at the same time, and the round trip is within 0.5 s.
+- Changes and relays (tests/changes.tests, tests/relay_model.tests and tests/relay_network.tests):
+  - A relay sends on each downstream channel just what a plain gateway would, and answers upstream in time. Between real listeners and a real gateway, with messages that take no time, nothing wanted is cut off. A relay isn't simulated with delays or losses.
+  - A gateway or a relay sends the same messages whether or not its changes are collected.
+  - No change is empty, a relay's name no channel's group twice, and `forwards_to` names no channel twice.
+  - Uncollected changes don't pile up, no call panics, and the costs are as given above.
 
 A `Timing` or a draw that's out of range is checked at run time, and panics where it's made.
