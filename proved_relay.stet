@@ -46,6 +46,13 @@ pub fn Operator.new(timing: Timing, now: MonotonicTime) -> Operator {
 pub fn Operator.wait_until(edit self, time: MonotonicTime) {
   require @now <= time
 
+  // Waiting starts nothing.
+  prove every channel: Int, group: Int, source: Int {
+    if @relay.forwards(channel, group, source, time) {
+      @relay.forwards(channel, group, source, @now)
+    }
+  }
+
   @now = time
 }
 

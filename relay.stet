@@ -292,12 +292,6 @@ pub fn Relay.hear_report(
       and any_drops(sent, group, source) == (was_wanted and not is_wanted)
   }
 
-  prove every other: Channel, group: Group, source: Source {
-    if @upstream.routes.has(other, group, source) {
-      (old @upstream).routes.has(other, group, source) or @forwards(other, group, source, now)
-    }
-  }
-
   sent
 }
 
