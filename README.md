@@ -40,7 +40,7 @@ fn main() {
 ```
 
 ## Using it
-The package does no input or output, and reads no clock. Send whatever a call returns to everyone on the channel, pass in what arrives, and call `tick` at the time that `next_tick()` gives, which any editing call may change. Times must never go backward. Give every node on a channel the same timing, and tick a new gateway before you pass it anything, or a wanted feed may pause for minutes (NOTES.md).
+The package does no input or output, and reads no clock. Send whatever a call returns to everyone on the channel, pass in what arrives, and call `tick` at the time that `next_tick()` gives, which any editing call may change. Give every node on a channel the same timing, and tick a new gateway before you pass it anything, or a wanted feed may pause for minutes (NOTES.md).
 
 | Listener | |
 |-|-|
@@ -79,7 +79,7 @@ Nothing is authenticated, and memory grows with what's reported, so on a channel
 `forwards` takes two hash lookups, or about 70 to 110 ns among a million groups (bench/main.stet). A message with an include list costs time in proportion to that list, and one with an exclude list also walks its group's listed sources. So does each call of `filter` or `next_expiry`.
 
 ## Changes
-`take_changes` returns a `Change { group, started, stopped }` for each group that differs from when you last asked, in any order. Renewals, and changes that cancel out, give nothing, and it doesn't matter how late the ticks are. To keep a table, start it empty and call `filter.update(change.started, change.stopped)` on the group's filter. Ask again at `next_change()`, which may be early but is never late, and which any editing call may change.
+`take_changes` returns a `Change { group, started, stopped }` for each group that differs from when you last asked, in any order. Renewals, and changes that cancel out, give nothing, and it doesn't matter how late the ticks are, so long as the times that you pass never go backward. To keep a table, start it empty and call `filter.update(change.started, change.stopped)` on the group's filter. Ask again at `next_change()`, which may be early but is never late, and which any editing call may change.
 
 A gateway that's never asked keeps nothing for this. One that has been keeps a copy of what it last told you, and a timer for each listed source. Changes that come and go uncollected are freed by its ticks.
 
@@ -131,7 +131,7 @@ fn main() {
 
 A message for an unknown channel, or its removal, is ignored.
 
-With include lists, a change costs time in proportion to its own sources, times the logarithm of how many are held. Following 100,000 feeds from join to timeout, and collecting changes after every call, takes 0.3 to 0.8 s, whether they share a group or are spread over 1,000 channels (test/scale.stet). A change with an exclude list also walks the sources that any channel lists for its group, and a source that channels exclude may cost a step for each of them.
+With include lists, a change costs time in proportion to its own sources, times the logarithm of how many are held. Following 100,000 feeds from join to timeout, and collecting changes after every call, takes 0.3 to 1 s, whether they share a group or are spread over 1,000 channels (test/scale.stet). A change with an exclude list also walks the sources that any channel lists for its group, and a source that channels exclude may cost a step for each of them.
 
 ## What's proved
 These are proved with Ints for channels, groups and sources.
@@ -151,7 +151,7 @@ These are in proved.stet:
 
 These hold after any calls, in any order, however late the ticks are, if times never go backward (proved_changes.stet, proved_relay.stet and the claims in relay.stet):
 - **A table that starts empty and applies every change agrees with what's forwarded,** each time that changes are collected, and at every moment before `next_change()`. That goes for a gateway, and for a relay whose channels come and go. The changes name no source that hasn't changed, and a gateway's name no group twice.
-- **A relay wants upstream exactly what at least one of its channels forwards,** after each tick or removal, and at every moment before `next_tick()`. While a tick is overdue, it still wants all of that.
+- **A relay wants upstream exactly what at least one of its channels forwards,** after each tick or channel's removal, and at every moment before `next_tick()`. While a tick is overdue, it still wants all of that.
 - No upstream report asks for a source that has ended everywhere, or drops one that's forwarded anywhere. A report, a tick or a removal that changes what's wanted upstream returns the joins and departures for it.
 - `forwards_to` names just the channels whose gateways forward the source.
 - Adding, removing or hearing from one channel leaves every other's gateway as it was, and an upstream query leaves them all. A downstream query leaves the upstream listener as it was. Adding is refused exactly when the name is in use, and then changes nothing.

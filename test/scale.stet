@@ -1,5 +1,5 @@
 // Follows many feeds through a relay, from start to timeout, collecting changes after every call.
-// Any call that walked all the sources, groups or channels would take this far past its limit.
+// If each call walked all the feeds, it would go far past its time limit.
 
 import listening { Filter, Relay, Report }
 
