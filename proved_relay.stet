@@ -6,7 +6,7 @@
 import ./feeds { Change, Feeds }
 import ./message { GatewayId, Query, Report }
 import ./proved_changes { apply_all }
-import ./relay { ChannelChange, Outgoing, Relay, any_starts_on, any_stops_on }
+import ./relay { ChannelChange, Outgoing, Relay, any_starts_on, any_stops_on, wants_all_forwarded }
 import ./timing { Draw, Timing }
 
 pub type Operator {
@@ -73,7 +73,11 @@ pub fn Operator.hear_report(
 ) -> List<Outgoing<Int, Int, Int>> {
   claim @relay.has_reported(old @relay, result, @now)
 
-  @relay.hear_report(channel, report, @now)
+  sent = @relay.hear_report(channel, report, @now)
+
+  // Without this, the proof takes a long search.
+  proof wants_all_forwarded(@relay, @now)
+  sent
 }
 
 pub fn Operator.hear_query(edit self, channel: Int, query: Query<Int, Int>) {

@@ -2,7 +2,7 @@
 
 part of relay
 
-proof fn wants_all_forwarded<Channel: Key + Copy + Owned, Group: Key + Copy + Owned, Source: Key + Copy + Owned>(
+pub proof fn wants_all_forwarded<Channel: Key + Copy + Owned, Group: Key + Copy + Owned, Source: Key + Copy + Owned>(
   relay: Relay<Channel, Group, Source>,
   now: MonotonicTime,
 ) {
