@@ -14,9 +14,11 @@ None.
 8. However late a tick is, no upstream report asks for a source that has ended everywhere, or drops one that's forwarded anywhere.
 9. A table that starts empty and applies every change agrees exactly with what's forwarded, each time that changes are collected. Collecting them never affects what's sent, and those that nobody collects don't pile up.
 10. Every rule for a gateway or a listener holds for a relay on each of its channels. Queries and timings never pass between channels.
+11. Once a rejoin's reports are delivered, every feed that's wanted is forwarded again, without waiting for a query.
+12. A rejoin never interrupts a wanted feed, whoever wants it. It leaves alone the listener's filters and timing, the answers and copies that it owes, and a relay's downstream channels and changes.
 
 Their limits:
-- In rules 1 and 2, "delivered" means either of these:
+- In rules 1, 2, 11 and 12, "delivered" means either of these:
   - Every message reaches everyone in under a quarter of the repeat interval and a sixth of the response time (250 ms by default). They may arrive in any order.
   - Everyone hears all messages in the same order, whoever sent them, and a round trip takes no more than half of the repeat interval and half of the response time (0.5 s by default). Keeping each sender's own messages in order doesn't count as this.
 - Rules 1, 2 and 6 assume one timing on a channel. Each of a relay's channels may have its own.
@@ -27,7 +29,8 @@ Their limits:
 - A report that excludes a source leaves its deadline alone. RFC 3376 sometimes renews it, which would break rules 3 and 4.
 - A source that's both wanted and dropped in one report counts as wanted.
 - A departure never puts a cut off. The querier checks every source that's dropped, even one that it isn't forwarding, unless its own check for that source is still running and unanswered.
-- With a robustness of 1, a check is still sent twice if one of its sources was renewed in the last quarter of a repeat interval, or is already ending or ended at the querier, since it could overtake a report. So is a join within a quarter of a repeat interval of the listener's first, since it could overtake a check that the listener missed, and so is a departure within that time of any of the listener's reports. A listener's copy follows a quarter of an interval later.
+- With a robustness of 1, a check is still sent twice if one of its sources was renewed in the last quarter of a repeat interval, or is already ending or ended at the querier, since it could overtake a report. So is a join within a quarter of a repeat interval of the listener's first, since it could overtake a check that the listener missed. The same goes for a rejoin, and a join within that time of one. So is a departure within that time of any of the listener's reports. A listener's copy follows a quarter of an interval later.
+- A rejoin's copies are like a join's: each names the sources that the rejoin did, and drops any that the listener has left since. Each rejoin has its own copies, however close together they come.
 - A new gateway forwards nothing until it hears reports. It asks at once, and its first `robustness` general queries are a quarter of the query interval apart, or the response time if that's longer. If it defers before its first tick, it doesn't ask, and may block a wanted source for up to a query interval.
 - Every gateway keeps filters and answers `forwards`, whether or not it's the querier. Choosing which one carries a feed is up to the caller.
 - Only general queries count in the election. A gateway that loses it still finishes the checks that it began.
@@ -35,6 +38,6 @@ Their limits:
 - A listener answers a check between a quarter and a half of its repeat interval after hearing it, so that the answer can't reach a gateway before the check does. Checks share an answer if its time suits them all. It names those of their sources that are wanted when it's sent, and if there are none, nothing is sent. A listener never stays quiet because another has answered.
 - A late tick sends each thing that's due once, and counts the next interval from then. It never makes a feed outlast its deadline. But its lateness counts as part of the round trip, and if copies are lost, so does that of the ticks that sent them.
 - A check's copies don't catch up after a late tick. They stay a whole interval apart, and the cut stays where it was.
-- A relay's departures are sent by ticks and removals, and a removal also sends any that an overdue tick would have. If a source ends and is wanted again before its departure is sent, upstream hears of neither.
+- A relay's departures are sent by ticks and removals. A removal or a rejoin also sends any that an overdue tick would have, which a rejoin has to for rule 8. If a source ends and is wanted again before its departure is sent, upstream hears of neither.
 - A relay may send several reports for one group in one call, if its sources end on several channels.
 - A relay's changes go by a channel's name. If a name is removed and added again between two collections, what both channels forwarded cancels out.
