@@ -12,8 +12,9 @@ pub type Listener<Group: Key + Copy + Owned, Source: Key + Copy + Owned> {
   pub readonly timing: Timing,
   filters: Feeds<Group, Source>,
   repeats: Agenda<Repeat<Group, Source>>,
-  // When it first changed what it wants. It may have missed the checks from before that.
-  first_change: MonotonicTime,
+  // When it first changed what it wants, or has since rejoined. It may have missed the checks from
+  // before that.
+  hearing_since: MonotonicTime,
   // When it last sent a report, which may still be on its way.
   last_report: MonotonicTime,
   // When to answer a general query. This is the distant future if none is waiting.
@@ -40,7 +41,7 @@ pub fn Listener.new(timing: Timing = Timing {}) -> Listener<Group, Source> {
     timing,
     filters: Map(),
     repeats: Agenda.new(),
-    first_change: MonotonicTime.distant_future(),
+    hearing_since: MonotonicTime.distant_future(),
     last_report: MonotonicTime.distant_past(),
     general_answer_due: MonotonicTime.distant_future(),
     checked: Map(),
@@ -137,7 +138,7 @@ internal fn Listener.apply(
   @announce(change.group, wanted, dropped, now)
 }
 
-// Returns the report of a change, and plans its copies.
+// Returns the report of a change or a rejoin, and plans its copies.
 fn Listener.announce(
   edit self,
   group: Group,
@@ -145,7 +146,7 @@ fn Listener.announce(
   take dropped: Filter<Source>,
   now: MonotonicTime,
 ) -> Report<Group, Source> {
-  @first_change = min(@first_change, now)
+  @hearing_since = min(@hearing_since, now)
   if @timing.robustness > 1 {
     repeat = Repeat { group, changed: wanted.union(dropped), copies_left: @timing.robustness - 1 }
     @repeats.add(now + @timing.repeat_interval, repeat)
@@ -168,7 +169,7 @@ fn Listener.could_overtake(
   now: MonotonicTime,
 ) -> Bool {
   limit = @timing.overtaking_limit()
-  (not wanted.is_empty() and now < @first_change + limit)
+  (not wanted.is_empty() and now < @hearing_since + limit)
     or (not dropped.is_empty() and now < @last_report + limit)
 }
 
@@ -186,6 +187,18 @@ pub fn Listener.leave(edit self, group: Group, now: MonotonicTime) -> Report<Gro
   claim @keeps_promises(old self)
 
   @listen(group, Filter.nothing(), now)
+}
+
+// Asks again for all that's wanted, as when the link has come back. Returns a report for each
+// group, in no particular order, and later ticks send their copies.
+pub fn Listener.rejoin(edit self, now: MonotonicTime) -> List<Report<Group, Source>> {
+  @hearing_since = max(@hearing_since, now)
+  var reports = List<Report<Group, Source>>()
+  for group in @groups() {
+    reports.push(@announce(group, @filter(group), Filter.nothing(), now))
+  }
+
+  reports
 }
 
 // Takes in a gateway's query, which a later `tick` answers. `draw` should be freshly random, so

@@ -235,3 +235,98 @@ test "applying a change sends just what listening to its result would" (steps: L
     expect patched.tick(now) == replaced.tick(now) and patched.next_tick() == replaced.next_tick()
   }
 }
+
+// Ticks the listener whenever it asks, and returns what it sent, each with its time.
+fn Listener.run_until(edit self, elapsed: Duration) -> ignorable List<(
+  Duration,
+  Report<Group, Source>,
+)> {
+  var sent = List<(Duration, Report<Group, Source>)>()
+  while @next_tick() <= at(elapsed) {
+    now = @next_tick()
+    for report in @tick(now) { sent.push((now - at(0s), report)) }
+  }
+
+  sent
+}
+
+test "a rejoin asks for all that's wanted of each group, and is repeated" {
+  var listener = new_listener()
+  _ = listener.listen("7", Filter.only([1, 2]), at(1s))
+  _ = listener.listen("8", Filter.all_but([3]), at(1s))
+  _ = listener.listen("9", Filter.everything(), at(1s))
+  listener.run_until(5s)
+  _ = listener.leave("9", at(5s))
+  listener.run_until(50s)
+
+  expected = [wants("7", Filter.only([1, 2])), wants("8", Filter.all_but([3]))]
+  expect listener.rejoin(at(50s)).sorted_by(report => report.group[..]) == expected
+  expect listener.next_tick() == at(51s)
+  expect listener.tick(at(51s)).sorted_by(report => report.group[..]) == expected
+  expect listener.next_tick() == MonotonicTime.distant_future()
+}
+
+test "a listener that wants nothing has nothing to rejoin" {
+  var listener = new_listener(Timing { robustness: each(1, 2) })
+  if each(false, true) {
+    _ = listener.listen("news", Filter.everything(), at(0s))
+    _ = listener.leave("news", at(0s))
+    listener.run_until(50s)
+  }
+
+  expect listener.rejoin(at(50s)).is_empty()
+  expect listener.next_tick() == MonotonicTime.distant_future()
+}
+
+test "a rejoin's copies follow the listener's timing, and an answer that's owed keeps its time" {
+  timing = Timing { robustness: 3, repeat_interval: 2s }
+  var listener = new_listener(timing)
+  _ = listener.listen("news", Filter.only([1]), at(1s))
+  listener.run_until(49s)
+  listener.hear_query(general_query(5, timing), at(49s), draws * 6 / 10)
+
+  report = wants("news", Filter.only([1]))
+  expect listener.rejoin(at(50s)) == [report]
+  expect listener.run_until(1h) == [(52s, report), (54s, report), (55s, report)]
+}
+
+test "a rejoin's copy doesn't ask for what has been left since" {
+  var listener = listening_to(Filter.only([1, 2]))
+  _ = listener.rejoin(at(50s))
+  departure = drops("news", Filter.only([2]))
+  expect listener.listen("news", Filter.only([1]), at(50.5s)) == departure
+  expect listener.run_until(1h)
+    == [(51s, Report { ..departure, wanted: Filter.only([1]) }), (51.5s, departure)]
+}
+
+test "a rejoin leaves a check's answer, and the copies of a departure and another rejoin" {
+  var listener = listening_to(Filter.only([1, 2, 3]))
+  _ = listener.listen("news", Filter.only([1, 2]), at(49.5s))
+  listener.hear_query(check_query(5, Filter.only([1])), at(50s), 0)
+  report = wants("news", Filter.only([1, 2]))
+  for elapsed in [50s, 50.1s] { expect listener.rejoin(at(elapsed)) == [report] }
+  expect listener.run_until(1h) == [
+    (50.25s, wants("news", Filter.only([1]))),
+    (50.5s, drops("news", Filter.only([3]))),
+    (51s, report),
+    (51.1s, report),
+  ]
+}
+
+test "with a robustness of 1, a rejoin and the joins just after it are still sent twice" {
+  var listener = new_listener(Timing { robustness: 1 })
+  _ = listener.listen("news", Filter.only([1]), at(0s))
+  listener.run_until(50s)
+  _ = listener.rejoin(at(50s))
+  _ = listener.listen("sport", Filter.only([2]), at(50.25s - 1us))
+  _ = listener.listen("weather", Filter.only([3]), at(50.25s))
+  expect listener.run_until(1h)
+    == [(50.25s, wants("news", Filter.only([1]))), (50.5s - 1us, wants("sport", Filter.only([2])))]
+}
+
+test "a listener's very first join is sent twice, though it rejoined long before" {
+  var listener = new_listener(Timing { robustness: 1 })
+  _ = listener.rejoin(at(0s))
+  _ = listener.listen("news", Filter.only([1]), at(50s))
+  expect listener.run_until(1h) == [(50.25s, wants("news", Filter.only([1])))]
+}
