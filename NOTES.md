@@ -21,6 +21,7 @@ Their limits:
 - In rules 1, 2, 11 and 12, "delivered" means either of these:
   - Every message reaches everyone in under a quarter of the repeat interval and a sixth of the response time (250 ms by default). They may arrive in any order.
   - Everyone hears all messages in the same order, whoever sent them, and a round trip takes no more than half of the repeat interval and half of the response time (0.5 s by default). Keeping each sender's own messages in order doesn't count as this.
+- A check that a listener missed, and that reaches a gateway more than a quarter of a repeat interval after the rejoin, counts as a lost message. A robustness of 1 allows for none.
 - Rules 1, 2 and 6 assume one timing on a channel. Each of a relay's channels may have its own.
 - A feed survives a lost message or the querier's death, but needn't survive both together. Until a takeover nobody checks departures, so those feeds last until their timeout.
 

@@ -52,6 +52,8 @@ type Channel {
   loses_messages: Bool = false,
   losses: List<MonotonicTime> = [],
   last_crash: MonotonicTime = long_ago,
+  // The node whose link is down.
+  unlinked: Int? = none,
 }
 
 type Robustness = Int where 1 <= it <= 3
@@ -134,6 +136,7 @@ fn Channel.arrival(edit self, from: Int, to: Int, message: Message) -> Monotonic
 }
 
 fn Channel.send(edit self, from: Int, message: Message) {
+  if @unlinked == from { return }
   for to in 0..node_count {
     if to >= gateway_count and message is :report(_) { continue }
     arrives = @arrival(from, to, message)
@@ -153,7 +156,7 @@ fn Channel.is_lost(edit self) -> Bool {
 }
 
 fn Channel.deliver(edit self, to: Int, message: Message) {
-  if @is_lost() { return }
+  if @unlinked == to or @is_lost() { return }
   if to >= gateway_count {
     :query(query) = message else panic("listeners are only sent queries")
     draw = [0, draws - 1, @rng.below(draws)][@rng.below(3)]
@@ -247,15 +250,17 @@ fn Channel.end_by(self, given_up: MonotonicTime) -> MonotonicTime {
 }
 
 fn Channel.expect_rules_hold(self, time: MonotonicTime) {
+  linked = [0, 1, 2].filter(index => @unlinked != gateway_count + index)
   for group in 0..group_count {
     for source in 0..source_count {
-      since = [0, 1, 2].filter_map(index => @wanted_since.get((index, group, source))).min()
+      since = linked.filter_map(index => @wanted_since.get((index, group, source))).min()
       for slot in @gateways {
         running = slot else continue
         is_forwarded = running.gateway.forwards(group, source, time)
         if since is some(start) {
           if time >= max(@start_by(start), running.warm) { expect is_forwarded }
-        } else if time >= @end_by(@given_up.get((group, source)) else long_ago) {
+        } else if @unlinked is none
+            and time >= @end_by(@given_up.get((group, source)) else long_ago) {
           expect not is_forwarded
         }
       }
@@ -297,6 +302,38 @@ fn Channel.crash_something(edit self) {
   }
 }
 
+fn Channel.rejoin(edit self, index: Int) {
+  for report in @listeners[index].rejoin(@now) { @send(gateway_count + index, :report(report)) }
+}
+
+// A listener's link is down while the others, and perhaps it too, change their filters. It's owed
+// nothing until it rejoins, and from then on all that it wants counts as just joined.
+fn Channel.break_a_link(edit self) {
+  index = @rng.below(listener_count)
+  node = gateway_count + index
+  @unlinked = node
+  for _ in 0..=@rng.below(3) {
+    @pause()
+    @change_a_filter()
+  }
+
+  @wait(@up_to([300ms, 5s][@rng.below(2)]))
+
+  // It misses what's on its way too, which the gateways may hear after its rejoin. But slow queries
+  // only count as delivered if everyone hears them, so there that would be a loss.
+  if @links != :slow_queries or @timings[0].robustness > 1 {
+    @in_flight.retain(delivery => delivery.to != node)
+  }
+
+  @unlinked = none
+  @last_crash = @now
+  for (listener, _, _), edit since in @wanted_since {
+    if listener == index { since = @now }
+  }
+
+  @rejoin(index)
+}
+
 // Most pauses are short enough that checks overlap, and a few outlast every timeout.
 fn Channel.pause(edit self) {
   limit = [1, 300, 300, 1500, 1500, 3000, 10_000, 80_000][@rng.below(8)]
@@ -315,6 +352,31 @@ test "what's wanted is never cut off, and what isn't ends within a check" (setup
     channel.pause()
     channel.expect_lowest_id_asks()
   }
+}
+
+test "rejoining at any time cuts off nothing, and keeps nothing from ending" (setup: Setup) {
+  var channel = Channel.new(setup, each(:all_the_same, :own_repeat_intervals))
+  for _ in 0..40 {
+    if channel.rng.chance(0.4) {
+      channel.rejoin(channel.rng.below(listener_count))
+    } else {
+      channel.change_a_filter()
+    }
+
+    channel.pause()
+  }
+}
+
+test "after a break, all that's wanted is forwarded from when the rejoin arrives" (setup: Setup) {
+  var channel = Channel.new(setup)
+  for _ in 0..12 {
+    channel.break_a_link()
+    channel.wait(channel.up_to(300ms))
+    channel.change_a_filter()
+    channel.pause()
+  }
+
+  channel.wait(150s)
 }
 
 fn change_filters_after_restarts(setup: Setup) {

@@ -118,3 +118,36 @@ test "a feed ends though the departure overtakes the same listener's join or ans
   run(edit leaver, edit querier, 11s)
   expect querier.filter(group, at(12s)) == Filter.nothing()
 }
+
+test "a rejoin isn't undone by a check that the listener missed, and that arrives after it" {
+  var pair = forwarding_pair(), returner = wanting_the_source()
+
+  // It may only join the source just after it has rejoined.
+  joins_later = each(false, true)
+  if joins_later {
+    _ = returner.leave(group, at(2s))
+    _ = returner.tick(at(3s))
+  }
+
+  check = pair.start_check(at(10s))
+  var reports = returner.rejoin(at(10.001s))
+  if joins_later {
+    join = returner.listen(group, Filter.only([source]), at(10.1s)) else panic("it's a change")
+    reports.push(join)
+  }
+
+  for report in reports { _ = pair.second.hear_report(report, at(10.101s)) }
+  pair.second.hear_query(check, at(10.25s - 1us))
+  run(edit returner, edit pair.second, 11s)
+  expect pair.second.forwards(group, source, at(100s))
+}
+
+test "a feed ends though the departure overtakes the same listener's rejoin" {
+  var querier = Gateway<Int, Int>.new(1, at(0s), timing), leaver = wanting_the_source()
+  asking = leaver.rejoin(at(10s))[0]
+  departure = leaver.leave(group, at(10.2s)) else panic("it had joined")
+  _ = querier.hear_report(departure, at(10.201s))
+  _ = querier.hear_report(asking, at(10.24s))
+  run(edit leaver, edit querier, 11s)
+  expect querier.filter(group, at(12s)) == Filter.nothing()
+}
