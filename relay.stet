@@ -323,6 +323,14 @@ pub fn Relay.hear_upstream_query(
   @upstream.hear_query(query, now, draw)
 }
 
+// Asks upstream again for all that any channel forwards, as when that link has come back. If a tick
+// is overdue, its departures are returned too.
+pub fn Relay.rejoin(edit self, now: MonotonicTime) -> List<Outgoing<Channel, Group, Source>> {
+  // The departures come first, or the listener could ask for what has ended.
+  departures = @drop_ended(now)
+  to_upstream(departures + @upstream.rejoin(now))
+}
+
 // When `tick` may next have work to do. Ask again after each call that edits the relay.
 pub fn Relay.next_tick(self) -> MonotonicTime {
   claim every time: MonotonicTime {

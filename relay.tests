@@ -46,6 +46,11 @@ fn Rig.hear(
   sent
 }
 
+fn Rig.rejoin(edit self, elapsed: Duration) -> List<Sent> {
+  @wait_until(elapsed)
+  @relay.rejoin(at(elapsed))
+}
+
 fn Rig.route(self, source: Int, elapsed: Duration) -> List<Text> {
   @relay.forwards_to("news", source, at(elapsed)).sorted()
 }
@@ -235,6 +240,46 @@ test "channels that come and go leave nothing behind but what the caller was tol
   expect rig.relay.removed.is_empty() and rig.relay.schedule.changes.names() == ["B"]
 }
 
+test "a rejoin asks upstream for all the channels together, and renews nothing downstream" {
+  var rig = Rig.new()
+  rig.hear("A", join([1, 2]), 1s)
+  rig.hear("B", join([2, 3]), 5s)
+  _ = rig.changes(5s)
+  expect rig.rejoin(50s) == [:upstream(join([1, 2, 3]))]
+  expect rig.relay.next_tick() == at(51s)
+  expect rig.relay.tick(at(51s)) == [:upstream(join([1, 2, 3]))]
+  expect rig.changes(51s).is_empty()
+  rig.wait_until(275s)
+  expect rig.departures()
+    == [(271s, departure([1])), (272s, departure([1])), (275s, departure([2, 3]))]
+}
+
+test "a rejoin tells another gateway all that the relay wants" {
+  var rig = Rig.new(), spare = Gateway<Text, Int>.new(1, at(0s))
+  rig.hear("A", wants("news", Filter.all_but([1, 2])), 1s)
+  rig.hear("B", join([1]), 5s)
+  [:upstream(report)] = rig.rejoin(50s) else panic("there's one group")
+  expect report == wants("news", Filter.all_but([2]))
+  expect spare.hear_report(report, at(50s)) is none
+  expect spare.filter("news", at(50s)) == Filter.all_but([2])
+}
+
+test "a relay that forwards nothing has nothing to rejoin" {
+  var rig = Rig.new()
+  expect rig.rejoin(50s).is_empty()
+  expect rig.relay.listener().next_tick() == MonotonicTime.distant_future()
+}
+
+test "a rejoin drops what has ended, though that tick is overdue" {
+  var rig = Rig.new()
+  rig.hear("A", join([1]), 1s)
+  rig.hear("B", join([2]), 100s)
+  expect rig.relay.rejoin(at(each(271s, 280s))) == [:upstream(departure([1])), :upstream(join([2]))]
+
+  // The rejoin left it out, so upstream has to hear if it's wanted again.
+  expect rig.relay.hear_report("A", join([1]), at(280s)) == [:upstream(join([1]))]
+}
+
 test "a relay works up to the ends of the clock" {
   now = each(MonotonicTime.distant_past(), MonotonicTime.distant_future() - 1us)
   end = MonotonicTime.distant_future()
@@ -242,9 +287,11 @@ test "a relay works up to the ends of the clock" {
   relay.add_channel("A", 5, now)
   expect relay.hear_report("A", join([1]), now) == [:upstream(join([1]))]
   expect relay.take_changes(now) == [started_on("A", Filter.only([1]))]
+  expect relay.rejoin(now) == [:upstream(join([1]))]
 
   expect relay.tick(end).has(:upstream(departure([1])))
   expect relay.hear_report("A", join([2]), end).is_empty()
   expect relay.take_changes(end) == [stopped_on("A", Filter.only([1]))]
+  expect relay.rejoin(end).is_empty()
   expect relay.remove_channel("A", end).is_empty() and relay.take_changes(end).is_empty()
 }

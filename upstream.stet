@@ -73,6 +73,10 @@ pub fn Upstream.follow_all(
   reports
 }
 
+pub fn Upstream.rejoin(edit self, now: MonotonicTime) -> List<Report<Group, Source>> {
+  @listener.rejoin(now)
+}
+
 pub fn Upstream.hear_query(edit self, query: Query<Group, Source>, now: MonotonicTime, draw: Draw) {
   @listener.hear_query(query, now, draw)
 }

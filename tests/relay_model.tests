@@ -133,6 +133,27 @@ fn Run.hear_upstream_query(edit self) {
   @twin.hear_upstream_query(query, @now, draw)
 }
 
+// Each group that's forwarded is asked for once, and in full.
+fn Run.rejoin(edit self) {
+  sent = @relay.rejoin(@now)
+  expect sent == @twin.rejoin(@now)
+  @judge(sent, [])
+  expect @reported == @forwarded(@now)
+
+  var asked = List<Report<Int, Int>>(), expected = List<Report<Int, Int>>()
+  for message in sent {
+    if message is :upstream(report) and report.dropped.is_empty() { asked.push(report) }
+  }
+
+  for group, wanted in @forwarded(@now) {
+    if not wanted.is_empty() {
+      expected.push(Report { group, wanted, dropped: Filter.nothing() })
+    }
+  }
+
+  expect asked.sorted_by(report => report.group) == expected
+}
+
 fn Run.collect(edit self) {
   for change in @relay.take_changes(@now) {
     forwarded = @forwarded_on(change.channel, change.group, @now)
@@ -183,12 +204,13 @@ test "a relay agrees with plain gateways, however late its ticks are" (seed: u32
 
     run.now = end
     channel = run.rng.below(channel_count)
-    match run.rng.below(14) {
+    match run.rng.below(15) {
       0 | 1 => run.add(channel)
       2 => run.remove(channel)
       3 | 4 => run.hear_query(channel)
       5 => run.hear_upstream_query()
       6 => run.tick()
+      7 => run.rejoin()
       else => run.hear_report(channel)
     }
 

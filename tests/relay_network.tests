@@ -130,3 +130,17 @@ test "what's wanted always gets through, and what isn't ends after a check on ea
     }
   }
 }
+
+test "a relay that's switched to a spare gateway, and rejoins, has every feed at once" (seed: u32) {
+  timing = Timing { robustness: seed % 3 + 1 }
+  var network = Network.new(seed, _ => timing)
+  for _ in 0..20 {
+    named = network.rng.sample([0, 1, 2], network.rng.below(4))
+    filter = if network.rng.chance(0.3) { Filter.all_but(named) } else { Filter.only(named) }
+    network.listen([Channel.a, Channel.b][network.rng.below(2)], filter)
+    network.wait_until(network.now + [0s, 200ms, 1s, 3s, 100s][network.rng.below(5)])
+    if network.rng.chance(0.5) { network.gateway = Gateway.new(1, network.now, timing) }
+    network.send(network.relay.rejoin(network.now))
+    network.expect_everyone_served()
+  }
+}
