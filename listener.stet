@@ -195,7 +195,9 @@ pub fn Listener.rejoin(edit self, now: MonotonicTime) -> List<Report<Group, Sour
   @hearing_since = max(@hearing_since, now)
   var reports = List<Report<Group, Source>>()
   for group in @groups() {
-    reports.push(@announce(group, @filter(group), Filter.nothing(), now))
+    // A plain copy would cost as much as the longest that a relay's list has ever been.
+    wanted = @wanted_among(group, Filter.everything())
+    reports.push(@announce(group, wanted, Filter.nothing(), now))
   }
 
   reports
