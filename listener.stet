@@ -192,6 +192,23 @@ pub fn Listener.leave(edit self, group: Group, now: MonotonicTime) -> Report<Gro
 // Asks again for all that's wanted, as when the link has come back. Returns a report for each
 // group, in no particular order, and later ticks send their copies.
 pub fn Listener.rejoin(edit self, now: MonotonicTime) -> List<Report<Group, Source>> {
+  claim every group: Group, source: Source {
+    asks_for(result, group, source) == @wants(group, source)
+  }
+
+  claim every report in result { report.dropped.is_empty() }
+  claim result.map(report => report.group) == @groups()
+
+  // All that it already owes stays as it is.
+  claim identical(self, Listener {
+    ..old self,
+    repeats: @repeats,
+    hearing_since: @hearing_since,
+    last_report: @last_report,
+  })
+
+  claim every entry in (old @repeats).waiting() { @repeats.holds(entry) }
+
   @hearing_since = max(@hearing_since, now)
   var reports = List<Report<Group, Source>>()
   for group in @groups() {

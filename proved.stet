@@ -92,6 +92,44 @@ pub fn no_wanted_source_is_blocked(
   }
 }
 
+// A listener rejoins, and a gateway in any state hears its reports. All that the listener wants is
+// then forwarded for a whole timeout. Nothing else starts, and nothing loses time or is checked.
+pub fn rejoin_restores_every_feed(
+  edit gateway: Gateway<Int, Int>,
+  edit listener: Listener<Int, Int>,
+  sent: MonotonicTime,
+  heard: MonotonicTime,
+) -> List<Query<Int, Int>> {
+  claim result.is_empty()
+  claim every group: Int, source: Int {
+    was = (old gateway).deadline(group, source)
+    gateway.deadline(group, source)
+      == if (old listener).wants(group, source) {
+        max(was, heard + gateway.timing.interest_timeout())
+      } else {
+        was
+      }
+  }
+
+  var checks = List<Query<Int, Int>>()
+  reports = listener.rejoin(sent)
+  for at, report in reports {
+    invariant every group: Int, source: Int {
+      was = (old gateway).deadline(group, source)
+      gateway.deadline(group, source)
+        == if asks_for(reports[..at], group, source) {
+          max(was, heard + gateway.timing.interest_timeout())
+        } else {
+          was
+        }
+    }
+
+    if gateway.hear_report(report, heard) is some(check) { checks.push(check) }
+  }
+
+  checks
+}
+
 pub type Event = report(Report<Int, Int>) | query(Query<Int, Int>) | tick
 
 // Whether the event renews the source, or starts to cut it off.

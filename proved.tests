@@ -38,6 +38,13 @@ test "a source that one listener excludes and another wants isn't blocked" {
   expect gateway.filter(7, at(10s)) == Filter.all_but([2])
 }
 
+test "a rejoin restores a feed at a gateway that never heard of it" {
+  var gateway = Gateway<Int, Int>.new(1, at(0s)), listener = wanting(Filter.all_but([2]))
+  expect rejoin_restores_every_feed(edit gateway, edit listener, at(50s), at(50.1s)).is_empty()
+  expect gateway.filter(7, at(50.1s)) == Filter.all_but([2])
+    and gateway.deadline(7, 1) == at(320.1s)
+}
+
 test "interest outlasts a tick, and its filter holds until it ends" {
   var gateway = Gateway<Int, Int>.new(1, at(0s))
   interest_ends_on_time(edit gateway, joining(), 1, at(0s), [(at(200s), Event.tick)], at(269s))

@@ -44,7 +44,8 @@ pub type Channel {
   pub readonly queries_to_listener: List<SentQuery>,
   pub readonly queries_to_gateway: List<SentQuery>,
   pub readonly reports_to_gateway: List<SentReport>,
-  // When the gateway has had time to hear the latest join, or to ask after its latest restart.
+  // When the gateway has had time to hear the latest join or reconnection, or to ask after its
+  // latest restart.
   pub readonly informed: MonotonicTime,
 }
   // This is the rule. The claims below it say why it goes on holding.
@@ -167,6 +168,32 @@ pub fn Channel.listen(edit self, group: Int, take filter: Filter<Int>) {
   if not @listener.wants(@group, @source) { @informed = @now + @limits.latency }
   report = @listener.listen(group, filter, @now) else return
   @reports_to_gateway.push(SentReport { at: @now, report })
+}
+
+// A rejoin with no break before it excuses nothing, so `informed` stays as it is.
+pub fn Channel.rejoin(edit self) {
+  reports = @listener.rejoin(@now)
+  @reports_to_gateway.append(reports.map(report => SentReport { at: @now, report }))
+}
+
+// The link comes back, or is switched to a spare, and the listener rejoins. Anything at all may
+// have happened to either side, but no query that the listener missed is still on its way.
+pub fn Channel.reconnect(
+  edit self,
+  take gateway: Gateway<Int, Int>,
+  take listener: Listener<Int, Int>,
+) {
+  require @limits.suit(gateway.timing)
+  proved require @now <= gateway.general_query_due() + @limits.lateness
+  proved require gateway.general_query_due() <= @now + gateway.timing.takeover_timeout()
+
+  @gateway = gateway
+  @listener = listener
+  @queries_to_listener = []
+  @queries_to_gateway = []
+  @informed = @now + @limits.latency
+  reports = @listener.rejoin(@now)
+  @reports_to_gateway = reports.map(report => SentReport { at: @now, report })
 }
 
 pub fn Channel.tick_listener(edit self) {

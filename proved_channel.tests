@@ -63,3 +63,18 @@ test "a source outlasts another gateway's checks, its death, a departure and a r
   expect channel.informed == channel.now + 10s + slowest.latency * 2
   channel.run_for(1h, draw)
 }
+
+test "a source outlasts a rejoin, and comes back at a spare gateway that won't ask for minutes" {
+  var channel = Channel.new(7, 1, slowest, 5, Timing {}, Timing {}, start)
+  channel.listen(7, Filter.only([1]))
+  channel.run_for(10s, 0)
+  channel.rejoin()
+  channel.run_for(10s, 0)
+  expect channel.informed == start + slowest.latency
+
+  var spare = Gateway<Int, Int>.new(6, channel.now)
+  spare.hear_query(Query { from: 4, timing: Timing {}, check: none }, channel.now)
+  channel.reconnect(spare, channel.listener)
+  expect channel.informed == channel.now + slowest.latency
+  channel.run_for(1h, each(0, draws - 1))
+}
