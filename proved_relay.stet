@@ -88,6 +88,12 @@ pub fn Operator.hear_upstream_query(edit self, query: Query<Int, Int>, draw: Dra
   @relay.hear_upstream_query(query, @now, draw)
 }
 
+pub fn Operator.rejoin(edit self) -> List<Outgoing<Int, Int, Int>> {
+  claim @relay.has_reported(old @relay, result, @now) and @relay.is_all_asked_for(result, @now)
+
+  @relay.rejoin(@now)
+}
+
 pub fn Operator.tick(edit self) -> List<Outgoing<Int, Int, Int>> {
   claim @relay.has_reported(old @relay, result, @now) and @relay.is_exact(@now)
 

@@ -18,6 +18,7 @@ test "a feed is relayed until one channel times out and the other is removed" {
   _ = operator.tick()
   operator.collect()
   expect operator.kept.keys() == [(2, 7)] and operator.relay.listener().wants(7, 1)
+  expect operator.rejoin() == [:upstream(join)]
   _ = operator.remove_channel(2)
   operator.collect()
   expect operator.kept.is_empty() and not operator.relay.listener().wants(7, 1)

@@ -326,6 +326,11 @@ pub fn Relay.hear_upstream_query(
 // Asks upstream again for all that any channel forwards, as when that link has come back. If a tick
 // is overdue, its departures are returned too.
 pub fn Relay.rejoin(edit self, now: MonotonicTime) -> List<Outgoing<Channel, Group, Source>> {
+  claim @keeps_watch(old self, now) and @keeps_gateways(old self)
+  claim if (old self).is_watched(now) { @has_reported(old self, result, now) and @is_exact(now) }
+  claim if (old self).is_watched(now) { @is_all_asked_for(result, now) }
+  claim every message in result { message is :upstream(_) }
+
   // The departures come first, or the listener could ask for what has ended.
   departures = @drop_ended(now)
   to_upstream(departures + @upstream.rejoin(now))
@@ -513,6 +518,17 @@ pub spec fn Relay.has_reported(
     is_truthful
       and @listener().wants(group, source)
         == (is_joined or (before.listener().wants(group, source) and not is_dropped))
+  }
+}
+
+// The reports ask for just what at least one channel forwards.
+pub spec fn Relay.is_all_asked_for(
+  self,
+  sent: [Outgoing<Channel, Group, Source>],
+  now: MonotonicTime,
+) -> Bool {
+  every group: Group, source: Source {
+    any_wants(sent, group, source) == @forwards_anywhere(group, source, now)
   }
 }
 

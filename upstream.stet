@@ -74,6 +74,14 @@ pub fn Upstream.follow_all(
 }
 
 pub fn Upstream.rejoin(edit self, now: MonotonicTime) -> List<Report<Group, Source>> {
+  claim identical(@routes, old @routes)
+  claim every group: Group, source: Source {
+    is_wanted = @listener.wants(group, source)
+    is_wanted == (old @listener).wants(group, source)
+      and asks_for(result, group, source) == is_wanted
+      and not gives_up(result, group, source)
+  }
+
   @listener.rejoin(now)
 }
 
