@@ -46,6 +46,7 @@ The package does no input or output, and reads no clock. Send whatever a call re
 |-|-|
 | `Listener.new(timing)` | The timing is optional. |
 | `listen(group, filter, now)`, `leave(group, now)` | Changes what's wanted, and returns a report if that's news. |
+| `rejoin(now)` | Returns a report for each group, which asks again for all that's wanted of it. |
 | `hear_query(query, now, draw)` | Plans an answer. The random `draw` picks its delay. |
 | `tick(now)`, `next_tick()` | Returns the answers and repeats that are due. |
 | `wants(group, source)`, `filter(group)`, `groups()` | What it wants. |
@@ -77,6 +78,17 @@ Messages may arrive in any order, if each takes under a quarter of the repeat in
 Nothing is authenticated, and memory grows with what's reported, so on a channel that you don't trust, screen messages before you pass them in.
 
 `forwards` takes two hash lookups, or about 70 to 110 ns among a million groups (bench/main.stet). A message with an include list costs time in proportion to that list, and one with an exclude list also walks its group's listed sources. So does each call of `filter` or `next_expiry`.
+
+## When to rejoin
+Call `rejoin` as soon as a listener's link, or a relay's upstream link, has come back or been switched to a spare, and send what it returns. Even a short break can lose a join, or a check that needed an answer. Without a rejoin, that feed stays off until the next general query is answered, which can take over two minutes.
+
+```
+for report in listener.rejoin(now) { send(report) }
+```
+
+Ticks then send copies, as they do for a join, so ask for `next_tick()` again. Filters, timing and whatever is already owed stay as they are. If you aren't sure that there was a break, rejoin anyway, since it only costs the reports. A departure that was lost in the break isn't sent again, so that feed may last until its timeout.
+
+A rejoin takes time in proportion to what's wanted. With 100,000 groups, it and its copies take under 0.1 s, for a listener or a relay (test/rejoin.stet).
 
 ## Changes
 `take_changes` returns a `Change { group, started, stopped }` for each group that differs from when you last asked, in any order. Renewals, and changes that cancel out, give nothing, and it doesn't matter how late the ticks are, so long as the times that you pass never go backward. To keep a table, start it empty and call `filter.update(change.started, change.stopped)` on the group's filter. Ask again at `next_change()`, which may be early but is never late, and which any editing call may change.
@@ -125,6 +137,7 @@ fn main() {
 | `hear_report(channel, report, now)` | Returns any check for that channel, and any upstream join. |
 | `hear_query(channel, query, now)` | Takes in another gateway's query from a downstream channel. |
 | `hear_upstream_query(query, now, draw)` | Plans an answer. Other listeners' upstream reports needn't be passed in. |
+| `rejoin(now)` | Returns an upstream report for each group that any channel forwards, after any departures that an overdue tick would have sent. The downstream channels and the changes go on as before. |
 | `tick(now)`, `next_tick()` | Returns the departures, answers, repeats and queries that are due. Some ticks have none. |
 | `take_changes(now)`, `next_change()` | As a gateway's, but each is a `ChannelChange`, which has a `channel` too. |
 | `gateway(channel)`, `listener()`, `channels()` | Its parts, to read. |
@@ -136,8 +149,8 @@ With include lists, a change costs time in proportion to its own sources, times 
 ## What's proved
 These are proved with Ints for channels, groups and sources.
 
-**A source that a listener wants stays forwarded** (proved_channel.stet). That's at every moment, once the listener's join has had time to arrive, and at any gateway, whether or not it's asking. It holds from one general query to the next and through takeovers, whatever other listeners exclude or drop, however their departures overlap, and in any order of delivery. A gateway that restarts, and is ticked at once, forwards it again after a response time, a round trip and a tick's lateness. The proof assumes that:
-- Every query reaches the listener, and every report of its own reaches the gateway. So it doesn't cover lost messages, or a listener that starts while a query is on its way.
+**A source that a listener wants stays forwarded** (proved_channel.stet). That's at every moment, once the listener's join has had time to arrive, and at any gateway, whether or not it's asking. It holds from one general query to the next and through takeovers, whatever other listeners exclude or drop, however their departures overlap, whenever the listener rejoins, and in any order of delivery. After a break, whatever happened to the listener or the gateway in it, it holds again once the rejoin has had time to arrive. A gateway that restarts, and is ticked at once, forwards it again after a response time, a round trip and a tick's lateness. The proof assumes that:
+- Apart from those breaks, every query reaches the listener, and every report of its own reaches the gateway. So it doesn't cover other lost messages, or a listener that starts or comes back while a query that it has missed is on its way.
 - Each message takes under a quarter of the repeat interval. Two messages and a tick's lateness take under half of it, and three messages and two ticks' lateness take under half of the response time. That goes for the timing of every gateway.
 - Gateways with lower ids send their general queries with this gateway's timing.
 - The timeouts, and the clock, are nowhere near the limits of a `MonotonicTime`.
@@ -147,12 +160,14 @@ These are in proved.stet:
 - **The last departure ends a feed** at the querier, within the check's timeout, if no later report wants it. However late the ticks are, no copy of the check says that it's answered, unless an earlier check that was answered still has copies to send.
 - **A departure is checked.** The querier checks every source that's dropped, even one that it isn't forwarding, unless its own check for that source is still running and unanswered. Any other gateway that hears the check ends the feed within the check's timeout, if no report renews it. That a feed still ends when a stale report arrives after the check is only tested.
 - From any state of the querier and a listener, a single departure costs a source no time, or it's renewed in full before it ends. From any state of a gateway, the answers to a general query unblock all that's wanted.
+- **A rejoin restores every feed.** From any state of a gateway, hearing a rejoin's reports gives all that the listener wants at least a whole timeout. They change no other deadline, shorten none and start no check.
 - `filter` agrees with `forwards`, and holds until `next_expiry` if nothing more is heard.
 
 These hold after any calls, in any order, however late the ticks are, if times never go backward (proved_changes.stet, proved_relay.stet and the claims in relay.stet):
 - **A table that starts empty and applies every change agrees with what's forwarded,** each time that changes are collected, and at every moment before `next_change()`. That goes for a gateway, and for a relay whose channels come and go. The changes name no source that hasn't changed, and a gateway's name no group twice.
-- **A relay wants upstream exactly what at least one of its channels forwards,** after each tick or channel's removal, and at every moment before `next_tick()`. While a tick is overdue, it still wants all of that.
-- No upstream report asks for a source that has ended everywhere, or drops one that's forwarded anywhere. A report, a tick or a removal that changes what's wanted upstream returns the joins and departures for it.
+- **A relay wants upstream exactly what at least one of its channels forwards,** after each tick, rejoin or channel's removal, and at every moment before `next_tick()`. While a tick is overdue, it still wants all of that.
+- No upstream report asks for a source that has ended everywhere, or drops one that's forwarded anywhere. A report, a tick, a rejoin or a removal that changes what's wanted upstream returns the joins and departures for it.
+- A relay's rejoin asks upstream for exactly what at least one channel forwards. It sends nothing downstream, and leaves every channel's gateway, and what the changes have told you, as they were.
 - `forwards_to` names just the channels whose gateways forward the source.
 - Adding, removing or hearing from one channel leaves every other's gateway as it was, and an upstream query leaves them all. A downstream query leaves the upstream listener as it was. Adding is refused exactly when the name is in use, and then changes nothing.
 - Collecting changes leaves the upstream listener, every deadline and election, and all that's waiting to be sent as they were.
@@ -160,6 +175,7 @@ These hold after any calls, in any order, however late the ticks are, if times n
 These are claims on single calls:
 - Only a report that wants a source starts or prolongs it. A report shortens a source only at the querier, which then returns a check that asks about it. Another gateway that hears an unanswered check ends the source within that check's timeout.
 - A listener reports exactly what changed, never asks for what it doesn't want or drops what it does, and if it's ticked when it asks, answers in time for all that it's asked about and wants.
+- A listener's rejoin returns one report for each of its `groups`. They ask for exactly what it wants and drop nothing. Its filters, its timing and the answers and copies that it owes stay as they were.
 - A gateway defers exactly when it hears a general query from a lower id, and sends none of its own until the takeover timeout has passed.
 - A gateway adopts the timing of just those queries, and a listener that of any general query. Neither adopts a check's.
 
@@ -169,6 +185,7 @@ These are claims on single calls:
   - Several gateways agree on one querier, and on its timing if they start with their own.
   - A feed ends soon after its last listener leaves, at every gateway. That includes just after a gateway has restarted, and each loss adds a repeat interval. It may last until its timeout after a crash, while ticks are minutes late, or if messages are both lost and out of order.
   - Nothing wanted is cut off as listeners and gateways crash and restart, or by up to robustness − 1 lost messages in each timeout. Losses and crashes are tested apart, since a loss during a takeover can pause a feed for about a query interval.
+  - A rejoin keeps no feed from ending. After a break, its copies make up for a check that was missed and arrives after it, and for a report that's lost (also tests/breaks.tests and tests/overtaking.tests).
   - Feeds come back after ticks have been minutes late.
   - Slow queries and quick reports do no harm, if everyone hears each at the same time, and the round trip is within 0.5 s.
 - Changes and relays (tests/changes.tests, tests/relay_model.tests and tests/relay_network.tests):
