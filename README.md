@@ -149,7 +149,13 @@ With include lists, a change costs time in proportion to its own sources, times 
 ## What's proved
 These are proved with Ints for channels, groups and sources.
 
-**A source that a listener wants stays forwarded** (proved_channel.stet). That's at every moment, once the listener's join has had time to arrive, and at any gateway, whether or not it's asking. It holds from one general query to the next and through takeovers, whatever other listeners exclude or drop, however their departures overlap, whenever the listener rejoins, and in any order of delivery. After a break, whatever happened to the listener or the gateway in it, it holds again once the rejoin has had time to arrive. A gateway that restarts, and is ticked at once, forwards it again after a response time, a round trip and a tick's lateness. The proof assumes that:
+A relay keeps the rules for a gateway and a listener too, but that's only tested, since no proof says that it passes each message and tick on to them. What's proved of a relay starts from what its gateways forward.
+
+**A source that a listener wants stays forwarded** (proved_channel.stet). That's at every moment, once the listener's join has had time to arrive, and at any gateway, whether or not it's asking. It holds from one general query to the next and through takeovers, whatever other listeners exclude or drop, however their departures overlap, whenever the listener rejoins, and in any order of delivery.
+
+If the listener rejoins after a break, the source is forwarded again once the rejoin has had time to arrive, whatever happened to either side in the break. A gateway that restarts, and is ticked at once, forwards it again after a response time, a round trip and a tick's lateness.
+
+The proof assumes that:
 - Apart from those breaks, every query reaches the listener, and every report of its own reaches the gateway. So it doesn't cover other lost messages, or a listener that starts or comes back while a query that it has missed is on its way.
 - Each message takes under a quarter of the repeat interval. Two messages and a tick's lateness take under half of it, and three messages and two ticks' lateness take under half of the response time. That goes for the timing of every gateway.
 - Gateways with lower ids send their general queries with this gateway's timing.
@@ -159,15 +165,16 @@ These are in proved.stet:
 - **Interest ends at exactly its timeout,** if no earlier report gave that source longer, no later one wants or drops it, and no check names it, whatever other messages and ticks come between.
 - **The last departure ends a feed** at the querier, within the check's timeout, if no later report wants it. However late the ticks are, no copy of the check says that it's answered, unless an earlier check that was answered still has copies to send.
 - **A departure is checked.** The querier checks every source that's dropped, even one that it isn't forwarding, unless its own check for that source is still running and unanswered. Any other gateway that hears the check ends the feed within the check's timeout, if no report renews it. That a feed still ends when a stale report arrives after the check is only tested.
-- From any state of the querier and a listener, a single departure costs a source no time, or it's renewed in full before it ends. From any state of a gateway, the answers to a general query unblock all that's wanted.
-- **A rejoin restores every feed.** From any state of a gateway, hearing a rejoin's reports gives all that the listener wants at least a whole timeout. They change no other deadline, shorten none and start no check.
+- **One departure doesn't cut off a source that another listener wants,** whatever either side heard before. If it shortens that source's time at the querier, and the check and its answer are delivered on time, the source is renewed in full before it ends.
+- **The answers to a general query unblock all that's wanted,** whatever the gateway heard before.
+- **A rejoin restores every feed.** Once any gateway hears the reports that `rejoin` returns, all that the listener wants has at least a whole timeout left there. Those reports change no other deadline, shorten none and start no check. A later copy can start one, because it drops whatever the listener has left since. That the copies are sent is only tested.
 - `filter` agrees with `forwards`, and holds until `next_expiry` if nothing more is heard.
 
 These hold after any calls, in any order, however late the ticks are, if times never go backward (proved_changes.stet, proved_relay.stet and the claims in relay.stet):
 - **A table that starts empty and applies every change agrees with what's forwarded,** each time that changes are collected, and at every moment before `next_change()`. That goes for a gateway, and for a relay whose channels come and go. The changes name no source that hasn't changed, and a gateway's name no group twice.
-- **A relay wants upstream exactly what at least one of its channels forwards,** after each tick, rejoin or channel's removal, and at every moment before `next_tick()`. While a tick is overdue, it still wants all of that.
+- **A relay wants upstream exactly what at least one of its channels forwards,** after each tick, rejoin or channel's removal, and at every moment before `next_tick()`. While a tick is overdue, it still wants all of that, and may also want sources that have ended.
 - No upstream report asks for a source that has ended everywhere, or drops one that's forwarded anywhere. A report, a tick, a rejoin or a removal that changes what's wanted upstream returns the joins and departures for it.
-- A relay's rejoin asks upstream for exactly what at least one channel forwards. It sends nothing downstream, and leaves every channel's gateway, and what the changes have told you, as they were.
+- A relay's rejoin asks upstream for exactly what at least one channel forwards. It sends nothing downstream, and affects neither the channels' gateways nor the changes that you collect.
 - `forwards_to` names just the channels whose gateways forward the source.
 - Adding, removing or hearing from one channel leaves every other's gateway as it was, and an upstream query leaves them all. A downstream query leaves the upstream listener as it was. Adding is refused exactly when the name is in use, and then changes nothing.
 - Collecting changes leaves the upstream listener, every deadline and election, and all that's waiting to be sent as they were.
@@ -180,18 +187,19 @@ These are claims on single calls:
 - A gateway adopts the timing of just those queries, and a listener that of any general query. Neither adopts a check's.
 
 ## What's only tested
-- The exact lengths of the timeouts, the schedule of queries and repeats, the lists from `groups`, freeing memory, and the formats. So is that a node doesn't ask for ticks without end, which would stop the clock in the first proof.
+- The exact lengths of the timeouts, the schedule of queries and repeats, the lists from `groups`, freeing memory, and the formats.
+- That `next_tick()` moves on after a tick, and `next_change()` after changes are collected. The proofs would allow a node that asked again at once, for ever.
 - Whole channels, by simulation (tests/channel.tests), with links that are even, uneven, jittery or shuffled, and ticks that are early or late:
   - Several gateways agree on one querier, and on its timing if they start with their own.
   - A feed ends soon after its last listener leaves, at every gateway. That includes just after a gateway has restarted, and each loss adds a repeat interval. It may last until its timeout after a crash, while ticks are minutes late, or if messages are both lost and out of order.
   - Nothing wanted is cut off as listeners and gateways crash and restart, or by up to robustness − 1 lost messages in each timeout. Losses and crashes are tested apart, since a loss during a takeover can pause a feed for about a query interval.
-  - A rejoin keeps no feed from ending. After a break, its copies make up for a check that was missed and arrives after it, and for a report that's lost (also tests/breaks.tests and tests/overtaking.tests).
+  - A rejoin keeps no feed from ending. After a break, its copies make up for a missed check that arrives after it, or for a report that's lost (also tests/breaks.tests and tests/overtaking.tests). Both together can leave a feed off until the next general query.
   - Feeds come back after ticks have been minutes late.
   - Slow queries and quick reports do no harm, if everyone hears each at the same time, and the round trip is within 0.5 s.
 - Changes and relays (tests/changes.tests, tests/relay_model.tests and tests/relay_network.tests):
-  - A relay sends on each downstream channel just what a plain gateway would, and answers upstream in time. Between real listeners and a real gateway, with messages that take no time, nothing wanted is cut off. A relay isn't simulated with delays or losses.
+  - A relay forwards and sends on each downstream channel just what a plain gateway would, and answers upstream in time. Between real listeners and a real gateway, with messages that take no time, nothing wanted is cut off. A relay isn't simulated with delays or losses.
   - A gateway or a relay sends the same messages whether or not its changes are collected.
-  - No change is empty, a relay's name no channel's group twice, and `forwards_to` names no channel twice.
+  - No change is empty, a relay's changes name each channel's group at most once, and `forwards_to` names no channel twice.
   - Uncollected changes don't pile up, no call panics, and the costs are as given above.
 
 A `Timing` or a draw that's out of range is checked at run time, and panics where it's made.
