@@ -148,6 +148,27 @@ test "each side starts with the timing that it's given, and upstream's never pas
   expect relay.listener().timing == heard
 }
 
+test "a channel recovers from a stray's timing, which the others never see" {
+  var rig = Rig { relay: Relay.new() }
+  for channel in ["A", "B"] { rig.relay.add_channel(channel, 1, at(0s)) }
+  rig.wait_until(60s)
+  rig.queries.clear()
+  stray = Timing { query_interval: 125ms, response_time: 10ms, repeat_interval: 1ms }
+  rig.relay.hear_query("A", general_query(0, stray), at(60s))
+  for elapsed in [60s, 60.255s, 310.255s] {
+    rig.wait_until(elapsed)
+    expect rig.relay.listener().timing == Timing {}
+  }
+
+  expect rig.queries == [
+    (60.255s, "A", general_query(1, Timing { response_time: 10ms })),
+    (156.25s, "B", general_query(1)),
+    (185.255s, "A", general_query(1)),
+    (281.25s, "B", general_query(1)),
+    (310.255s, "A", general_query(1)),
+  ]
+}
+
 test "a name that's in use is refused, and an unknown one is ignored" {
   var rig = Rig.new()
   rig.hear("A", join([1]), 1s)

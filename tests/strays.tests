@@ -1,0 +1,113 @@
+// A channel hears a general query with another timing, from a gateway that then goes away. Messages
+// take no time.
+
+import listening { Filter, Gateway, GatewayId, Listener, Query, Report, Timing, draws }
+
+const group = 7
+const source = 1
+
+fn at(elapsed: Duration) -> MonotonicTime { MonotonicTime.distant_past() + 1000h + elapsed }
+
+type Channel {
+  gateways: List<Gateway<Int, Int>>,
+  ann: Listener<Int, Int> = Listener.new(),
+  draw: Int = draws - 1,
+  now: MonotonicTime = at(0s),
+  general_queries: List<(Duration, Query<Int, Int>)> = [],
+  // Whether a gateway has ever failed to forward what Ann wanted.
+  has_paused: Bool = false,
+}
+
+// The gateways' ids start at 1, and Ann joins at 1 s.
+fn Channel.new(timings: [Timing]) -> Channel {
+  var channel = Channel { gateways: [] }
+  for index, timing in timings {
+    channel.gateways.push(Gateway.new(u64(index + 1), at(0s), timing))
+  }
+
+  channel.wait_until(1s)
+  channel.listen(Filter.only([source]))
+  channel
+}
+
+fn Channel.send_query(edit self, query: Query<Int, Int>) {
+  if query.check is none { @general_queries.push((@now - at(0s), query)) }
+  for edit gateway in @gateways { gateway.hear_query(query, @now) }
+  @ann.hear_query(query, @now, @draw)
+}
+
+fn Channel.send_report(edit self, report: Report<Int, Int>) {
+  for index in 0..@gateways.size {
+    if @gateways[index].hear_report(report, @now) is some(check) { @send_query(check) }
+  }
+}
+
+fn Channel.listen(edit self, filter: Filter<Int>) {
+  @send_report(@ann.listen(group, filter, @now) else panic("it's a change"))
+}
+
+// Between ticks a source can only end, so a break would show just before one.
+fn Channel.wait_until(edit self, elapsed: Duration) {
+  loop {
+    var next = @ann.next_tick()
+    for gateway in @gateways { next = min(next, gateway.next_tick()) }
+    @now = min(next, at(elapsed))
+    if @ann.wants(group, source) and not @is_forwarded() { @has_paused = true }
+    if next > @now { return }
+
+    var queries = List<Query<Int, Int>>()
+    for edit gateway in @gateways { queries.append(gateway.tick(@now)) }
+    for query in queries { @send_query(query) }
+    for report in @ann.tick(@now) { @send_report(report) }
+  }
+}
+
+fn Channel.is_forwarded(self) -> Bool {
+  @gateways.all(gateway => gateway.forwards(group, source, @now))
+}
+
+fn Channel.all_have(self, timing: Timing) -> Bool {
+  @ann.timing == timing and @gateways.all(gateway => gateway.timing == timing)
+}
+
+// The time and the timing of each general query that a gateway has sent.
+fn Channel.asked_by(self, id: GatewayId, after: Duration) -> List<(Duration, Timing)> {
+  @general_queries
+    .filter(((sent, query)) => query.from == id and sent > after)
+    .map(((sent, query)) => (sent, query.timing))
+}
+
+test "a channel recovers from a stray that had milliseconds for seconds" {
+  usual = Timing {}
+  var channel = Channel.new([usual, usual])
+  channel.wait_until(60s)
+  timing = Timing { query_interval: 125ms, response_time: 10ms, repeat_interval: 1ms }
+  channel.send_query(Query { from: 0, timing, check: none })
+  for elapsed in [185.255s, 310.255s] {
+    channel.wait_until(elapsed)
+    expect channel.all_have(usual)
+  }
+
+  expect channel.asked_by(1, after: 60s)
+    == [(60.255s, Timing { response_time: 10ms }), (185.255s, usual), (310.255s, usual)]
+  channel.wait_until(600s)
+  expect channel.asked_by(2, after: 60.255s).is_empty()
+  expect channel.all_have(usual) and not channel.has_paused
+}
+
+test "a gateway that takes over from a quicker one has its answers before the feed ends" {
+  (quick, usual) = (Timing { query_interval: 20s, response_time: 2s }, Timing {})
+  var channel = Channel.new([quick, usual])
+  channel.draw = 0
+  channel.wait_until(60s)
+  expect channel.asked_by(1, after: -1s) == [(0s, quick), (5s, quick), (25s, quick), (45s, quick)]
+  expect channel.gateways[1].deadline(group, source) == at(89s)
+
+  channel.gateways.remove(0)
+  channel.draw = draws - 1
+  channel.wait_until(336s)
+  expect channel.asked_by(2, after: 0s)
+    == [(86s, Timing { response_time: 2s }), (211s, usual), (336s, usual)]
+  channel.wait_until(600s)
+  expect not channel.has_paused
+}
