@@ -299,3 +299,22 @@ test "freeing a source doesn't make its check look answered" {
   expect gateway.tick(at(280s)) == [general_query(5), check_query(5, Filter.only([1]))]
   expect gateway.deadline("news", 1) <= at(12s)
 }
+
+test "sources are freed as usual once a slow timing has gone, however it went" {
+  var gateway = new_gateway()
+  slow = Timing { robustness: each(1, 2), query_interval: 24h }
+  gateway.hear_query(general_query(4, slow), at(0s))
+  is_replaced = each(false, true)
+  gone = if is_replaced { 1h } else { slow.takeover_timeout() }
+  _ = general_query_times(edit gateway, gone)
+  for round in 0..5 {
+    if is_replaced {
+      gateway.hear_query(general_query(1), at(gone + round * 125s))
+    }
+
+    if round == 0 { gateway.hear(wants("news", Filter.only([1])), gone) }
+    _ = general_query_times(edit gateway, gone + (round + 1) * 125s)
+  }
+
+  expect gateway.interests.is_empty()
+}

@@ -111,3 +111,63 @@ test "a gateway that takes over from a quicker one has its answers before the fe
   channel.wait_until(600s)
   expect not channel.has_paused
 }
+
+type Few = Int where 1 <= it <= 4
+data Settings { robustness: Few, query_interval: Few, response_time: Few, repeat_interval: Few }
+
+table Unit | length: Duration {
+  tiny     | 10ms
+  usual    | 1s
+  huge     | 1m
+}
+
+fn Settings.timing(self, unit: Unit) -> Timing {
+  Timing {
+    robustness: @robustness,
+    query_interval: unit.length * @query_interval * 5,
+    response_time: unit.length * @response_time,
+    repeat_interval: unit.length * @repeat_interval,
+  }
+}
+
+// Each of three gateways may hear it, and so may Ann.
+data Stray { wins: Bool, settings: Settings, unit: Unit, is_heard: [Bool; 4], pause: u8 }
+
+test "whatever strays were heard, the channel goes back to the timing of whoever is asking" (
+  own: [Settings; 3],
+  strays: [Stray; 2],
+) {
+  timings = own.map(settings => settings.timing(:usual))
+  var channel = Channel.new(timings), elapsed = 60s, gone = 0s
+  for stray in strays {
+    elapsed += Int(stray.pause) * 100ms
+    channel.wait_until(elapsed)
+    timing = stray.settings.timing(stray.unit)
+    query = Query<Int, Int> { from: if stray.wins { 0 } else { 9 }, timing, check: none }
+    for index, edit gateway in channel.gateways {
+      if stray.is_heard[index] { gateway.hear_query(query, at(elapsed)) }
+    }
+
+    if stray.is_heard[3] { channel.ann.hear_query(query, at(elapsed), channel.draw) }
+    gone = max(gone, elapsed + timing.takeover_timeout())
+  }
+
+  // Each gateway asks in turn, and then dies.
+  for index, timing in timings {
+    recovered = gone + timing.query_interval
+    channel.wait_until(recovered)
+    expect channel.all_have(timing)
+
+    channel.wait_until(recovered + timing.response_time)
+    channel.has_paused = false
+    died = recovered + timing.query_interval * 3
+    channel.wait_until(died)
+    asked =
+      channel.general_queries.filter(((sent, _)) => sent > recovered).map(((_, query)) => query)
+    expect asked == List.filled(3, Query<Int, Int> { from: u64(index + 1), timing, check: none })
+    expect not channel.has_paused
+
+    channel.gateways.remove(0)
+    gone = died + timing.takeover_timeout()
+  }
+}
