@@ -16,6 +16,7 @@ None.
 10. Every rule for a gateway or a listener holds for a relay on each of its channels. Queries and timings never pass between channels.
 11. Once a rejoin's reports are delivered, every feed that's wanted is forwarded again, without waiting for a query.
 12. A rejoin never interrupts a wanted feed, whoever wants it. It leaves alone the listener's filters and timing, the answers and copies that it owes, and a relay's downstream channels and changes.
+13. Once a stray has gone and a remaining gateway is asking, the channel goes back to that gateway's own timing.
 
 Their limits:
 - In rules 1, 2, 11 and 12, "delivered" means either of these:
@@ -35,7 +36,8 @@ Their limits:
 - A new gateway forwards nothing until it hears reports. It asks at once, and its first `robustness` general queries are a quarter of the query interval apart, or the response time if that's longer. If it defers before its first tick, it doesn't ask, and may block a wanted source for up to a query interval.
 - Every gateway keeps filters and answers `forwards`, whether or not it's the querier. Choosing which one carries a feed is up to the caller.
 - Only general queries count in the election. A gateway that loses it still finishes the checks that it began.
-- A gateway adopts the timing of one that it defers to, and keeps it after a takeover. A listener adopts that of any general query. Deadlines that are already set stay as they are. A check's timing is never adopted, and all of its copies keep the timing that it began with.
+- A gateway adopts the timing of one that it defers to, and a listener that of any general query. Deadlines that are already set stay as they are. A check's timing is never adopted, and all of its copies keep the timing that it began with.
+- A gateway goes back to its own timing at the first tick or report once its takeover timeout has passed. So its own checks always have its own timing, however late that tick is.
 - A listener answers a check between a quarter and a half of its repeat interval after hearing it, so that the answer can't reach a gateway before the check does. Checks share an answer if its time suits them all. It names those of their sources that are wanted when it's sent, and if there are none, nothing is sent. A listener never stays quiet because another has answered.
 - A late tick sends each thing that's due once, and counts the next interval from then. It never makes a feed outlast its deadline. But its lateness counts as part of the round trip, and if copies are lost, so does that of the ticks that sent them.
 - A check's copies don't catch up after a late tick. They stay a whole interval apart, and the cut stays where it was.

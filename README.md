@@ -90,6 +90,16 @@ Ticks then send copies, as they do for a join, so ask for `next_tick()` again. F
 
 A rejoin takes time in proportion to what's wanted. With 100,000 groups, it and its copies take under 0.1 s, for a listener or a relay (test/rejoin.stet).
 
+## When timings differ
+A gateway adopts the timing of one that it defers to, and a listener that of any general query. When a gateway takes over, it goes back to the timing that it was made with, so a channel recovers from a stray without a restart. Its first general query has the shorter of its own response time and the one that it had adopted, so that answers come before feeds end. Deadlines that are set, and checks that have begun, stay as they are.
+
+A stray with a lower id is still deferred to for its whole takeover timeout, even if that's days: a query interval of 24 h makes it 48 h. Until then nobody asks or checks departures, so unwanted feeds go on, and wanted ones may time out. To recover sooner, restart the gateway with the lowest id.
+
+Going back to another timing can pause a wanted feed, until the next general query is answered:
+- At any gateway, if the new querier's first query or its answer is lost, or if messages are too slow for the shorter response time.
+- At another gateway, if it misses a query that changes its timing, or hears an answer before it. It then times that answer out by the timing that it had, which may be quicker.
+- At the other gateways, if the first query's response time was shortened. They adopt it, so their timeouts are shorter for one round, and may cover one loss fewer than usual. With a robustness of 1 it takes no loss, and the pause can be about as long as the new querier's own response time.
+
 ## Changes
 `take_changes` returns a `Change { group, started, stopped }` for each group that differs from when you last asked, in any order. Renewals, and changes that cancel out, give nothing, and it doesn't matter how late the ticks are, so long as the times that you pass never go backward. To keep a table, start it empty and call `filter.update(change.started, change.stopped)` on the group's filter. Ask again at `next_change()`, which may be early but is never late, and which any editing call may change.
 
@@ -190,7 +200,7 @@ These are claims on single calls:
 - The exact lengths of the timeouts, the schedule of queries and repeats, the lists from `groups`, freeing memory, and the formats.
 - That `next_tick()` moves on after a tick, and `next_change()` after changes are collected. The proofs would allow a node that asked again at once, for ever.
 - Whole channels, by simulation (tests/channel.tests), with links that are even, uneven, jittery or shuffled, and ticks that are early or late:
-  - Several gateways agree on one querier, and on its timing if they start with their own.
+  - Several gateways agree on one querier, and on its timing if they start with their own. They and the listeners go back to it after strays (tests/strays.tests).
   - A feed ends soon after its last listener leaves, at every gateway. That includes just after a gateway has restarted, and each loss adds a repeat interval. It may last until its timeout after a crash, while ticks are minutes late, or if messages are both lost and out of order.
   - Nothing wanted is cut off as listeners and gateways crash and restart, or by up to robustness − 1 lost messages in each timeout. Losses and crashes are tested apart, since a loss during a takeover can pause a feed for about a query interval.
   - A rejoin keeps no feed from ending. After a break, its copies make up for a missed check that arrives after it, or for a report that's lost (also tests/breaks.tests and tests/overtaking.tests). Both together can leave a feed off until the next general query.

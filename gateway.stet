@@ -11,8 +11,12 @@ import ./watch { Watch }
 
 pub type Gateway<Group: Key + Copy + Owned, Source: Key + Copy + Owned> {
   pub readonly id: GatewayId,
-  // The querier's timing replaces the one that the gateway started with.
+  // The querier's timing, which is the gateway's own unless it has deferred to another.
   pub readonly timing: Timing,
+  // The timing that it was made with.
+  internal readonly own_timing: Timing,
+  // What its next general query carries. After a takeover, that may ask for quicker answers.
+  internal readonly next_query_timing: Timing,
   internal readonly interests: Interests<Group, Source>,
   // The sources that its own checks are waiting to hear about, each until its check's cutoff.
   unanswered: Interests<Group, Source>,
@@ -30,12 +34,10 @@ pub type Gateway<Group: Key + Copy + Owned, Source: Key + Copy + Owned> {
   claim @next_general_query >= @defers_until
 
 // The copies of a check that are still to be sent. They're sent even if the gateway has lost the
-// election since, because its sources are counting down.
+// election since, because its sources are counting down, and they keep to its own timing.
 type Repeat<Group: Key + Copy + Owned, Source: Key + Copy + Owned> {
   group: Group,
   sources: Filter<Source>,
-  // The timing that the check began with.
-  timing: Timing,
   // When the sources are cut off, unless somebody answers.
   cutoff: MonotonicTime,
   copies_left: Int,
@@ -53,11 +55,14 @@ pub fn Gateway.new(
 
   claim result.is_querier(now) and result.next_tick() == now
   claim result.general_query_due() == now and result.id == id and result.timing == timing
+  claim result.own_timing == timing and result.next_query_timing == timing
   claim result.is_watched(now) and result.watch.told.is_empty()
 
   Gateway {
     id,
     timing,
+    own_timing: timing,
+    next_query_timing: timing,
     interests: Map(),
     unanswered: Map(),
     defers_until: MonotonicTime.distant_past(),
@@ -191,10 +196,13 @@ pub fn Gateway.hear_report(
   }
 
   claim if result is some(query) { query.check is some(check) and not check.is_answered }
-  claim @id == old @id and @timing == old @timing and @defers_until == old @defers_until
+  claim @id == old @id and @own_timing == old @own_timing and @defers_until == old @defers_until
+  claim @timing == if @is_querier(now) { @own_timing } else { old @timing }
   claim @next_general_query == old @next_general_query
+  claim @next_query_timing == old @next_query_timing
   claim @keeps_watch(old self, now)
 
+  @take_over_if_due(now)
   if not report.wanted.is_empty() {
     edit interest = @interests.get_or_insert(report.group, Interest.new())
     interest.extend(report.wanted, now + @timing.interest_timeout())
@@ -232,7 +240,7 @@ fn Gateway.start_check(
 
   @unanswered.get_or_insert(group, Interest.new()).extend(sources, cutoff)
   if copies_left > 0 {
-    repeat = Repeat { group, sources, timing: @timing, cutoff, copies_left }
+    repeat = Repeat { group, sources, cutoff, copies_left }
     @repeats.add(now + @timing.repeat_interval, repeat)
   }
 
@@ -285,7 +293,7 @@ pub fn Gateway.hear_query(edit self, query: Query<Group, Source>, now: Monotonic
       old @next_general_query
     }
 
-  claim @id == old @id and identical(@repeats, old @repeats)
+  claim @id == old @id and @own_timing == old @own_timing and identical(@repeats, old @repeats)
   claim identical(@unanswered, old @unanswered)
   claim @timing == if query.check is none and query.from < @id { query.timing } else { old @timing }
   claim @keeps_watch(old self, now)
@@ -304,11 +312,27 @@ pub fn Gateway.hear_query(edit self, query: Query<Group, Source>, now: Monotonic
   // Only a general query renews everyone's interest. If a check could put off the takeover too, a
   // querier that died just after one would be replaced too late.
   if query.from < @id {
-    @timing = query.timing
+    @adopt(query.timing, now)
     @defers_until = now + query.timing.takeover_timeout()
     @next_general_query = @defers_until
     @startup_queries = 0
+
+    // At a takeover, the deadlines that the adopted timing set only allow for its response time.
+    response_time = min(@own_timing.response_time, query.timing.response_time)
+    @next_query_timing = Timing { ..@own_timing, response_time }
   }
+}
+
+// A report may come before the tick that's due, and the gateway is the querier for that too.
+fn Gateway.take_over_if_due(edit self, now: MonotonicTime) {
+  if @is_querier(now) and @timing != @own_timing { @adopt(@own_timing, now) }
+}
+
+fn Gateway.adopt(edit self, timing: Timing, now: MonotonicTime) {
+  @timing = timing
+
+  // A far slower timing may have put the next sweep off for days.
+  @next_sweep = min(@next_sweep, now + timing.takeover_timeout())
 }
 
 // When `tick` next has work to do. Ask again after each call that edits the gateway.
@@ -342,15 +366,18 @@ pub fn Gateway.tick(edit self, now: MonotonicTime) -> List<Query<Group, Source>>
   claim if now >= old @next_general_query {
     result.first() is some(query)
       and query.check is none
-      and query.timing == @timing
-      and now <= @next_general_query <= now + @timing.query_interval
+      and query.timing == old @next_query_timing
+      and @next_query_timing == @own_timing
+      and now <= @next_general_query <= now + @own_timing.query_interval
   } else {
-    @next_general_query == old @next_general_query
+    @next_general_query == old @next_general_query and @next_query_timing == old @next_query_timing
   }
 
-  claim @id == old @id and @timing == old @timing and @defers_until == old @defers_until
+  claim @id == old @id and @own_timing == old @own_timing and @defers_until == old @defers_until
+  claim @timing == if @is_querier(now) { @own_timing } else { old @timing }
   claim @keeps_watch(old self, now)
 
+  @take_over_if_due(now)
   if now >= @next_sweep {
     sweep(edit @interests, now)
     sweep(edit @unanswered, now)
@@ -360,7 +387,8 @@ pub fn Gateway.tick(edit self, now: MonotonicTime) -> List<Query<Group, Source>>
 
   var queries = List<Query<Group, Source>>()
   if now >= @next_general_query {
-    queries.push(Query { from: @id, timing: @timing, check: none })
+    queries.push(Query { from: @id, timing: @next_query_timing, check: none })
+    @next_query_timing = @own_timing
     if @startup_queries > 0 {
       @startup_queries -= 1
       @next_general_query = now + @timing.startup_interval()
@@ -372,7 +400,7 @@ pub fn Gateway.tick(edit self, now: MonotonicTime) -> List<Query<Group, Source>>
   for repeat in @repeats.take_due(now) {
     queries.append(@repeated_checks(repeat))
     if repeat.copies_left > 1 {
-      next = now + repeat.timing.repeat_interval
+      next = now + @own_timing.repeat_interval
       @repeats.add(next, Repeat { ..repeat, copies_left: repeat.copies_left - 1 })
     }
   }
@@ -398,7 +426,7 @@ fn Gateway.repeated_checks(self, repeat: Repeat<Group, Source>) -> List<Query<Gr
   for (sources, is_answered) in [(repeat.sources.difference(answered), false), (answered, true)] {
     if sources.is_empty() { continue }
     check = Check { group: repeat.group, sources, is_answered }
-    queries.push(Query { from: @id, timing: repeat.timing, check })
+    queries.push(Query { from: @id, timing: @own_timing, check })
   }
 
   queries

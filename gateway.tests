@@ -114,13 +114,37 @@ test "a gateway doesn't defer to a higher id, or to its own echo" {
   expect general_query_times(edit gateway, 40s) == [0s, 31.25s]
 }
 
-test "a gateway adopts the querier's timing, and keeps it when it takes over" {
+test "a gateway adopts the querier's timing, and goes back to its own when it takes over" {
   slow = Timing { query_interval: 1000s }
   var gateway = new_gateway()
   gateway.hear_query(general_query(4, slow), at(0s))
   gateway.hear(wants("news", Filter.only([1])), 0s)
   expect gateway.deadline("news", 1) == at(2020s)
-  expect gateway.tick(at(2005s)) == [general_query(5, slow)]
+  expect gateway.tick(at(2005s - 1us)).is_empty() and gateway.timing == slow
+  expect gateway.tick(at(2005s)) == [general_query(5)] and gateway.timing == Timing {}
+  expect gateway.deadline("news", 1) == at(2020s)
+}
+
+test "only the first query after a takeover has the shorter of the two response times" {
+  (adopted, first) = each((2s, 2s), (30s, 10s))
+  var gateway = new_gateway()
+  gateway.hear_query(general_query(3, Timing { response_time: 1s }), at(0s))
+  gateway.hear_query(general_query(4, Timing { robustness: 1, response_time: adopted }), at(0s))
+  expect gateway.tick(at(125s + adopted / 2)) == [general_query(5, Timing { response_time: first })]
+  expect gateway.timing == Timing {}
+  expect gateway.tick(at(250s + adopted / 2)) == [general_query(5)]
+}
+
+test "a report that comes between a takeover and its tick gets the gateway's own timing" {
+  var gateway = new_gateway()
+  stray = Timing { robustness: 9, query_interval: 1s, response_time: 200ms, repeat_interval: 1h }
+  gateway.hear_query(general_query(4, stray), at(0s))
+  report = Report { group: "news", wanted: Filter.only([1]), dropped: Filter.only([2]) }
+  check = check_query(5, Filter.only([2]))
+  expect gateway.hear_report(report, at(9.1s)) == check
+    and gateway.deadline("news", 1) == at(279.1s)
+  expect gateway.tick(at(9.1s)) == [general_query(5, Timing { response_time: 200ms })]
+  expect gateway.tick(at(10.1s)) == [check]
 }
 
 // A querier that heard at the start that this is wanted, and has no general query due for a while.

@@ -49,6 +49,8 @@ type Channel {
   stalls_until: MonotonicTime = long_ago,
   // Until this time, a source that's wanted needn't be forwarded.
   unsettled_until: MonotonicTime = long_ago,
+  // Nor need it be by this gateway.
+  unsettled_gateway: u64? = none,
   loses_messages: Bool = false,
   losses: List<MonotonicTime> = [],
   last_crash: MonotonicTime = long_ago,
@@ -258,6 +260,7 @@ fn Channel.expect_rules_hold(self, time: MonotonicTime) {
         running = slot else continue
         is_forwarded = running.gateway.forwards(group, source, time)
         if since is some(start) {
+          if @unsettled_gateway == running.gateway.id { continue }
           if time >= max(@start_by(start), running.warm) { expect is_forwarded }
         } else if @unlinked is none
             and time >= @end_by(@given_up.get((group, source)) else long_ago) {
@@ -443,7 +446,20 @@ test "feeds time out though ticks are minutes late, and what's wanted comes back
   channel.expect_lowest_id_asks()
 }
 
-test "nodes with different timings settle on the querier's, which outlives it" (setup: Setup) {
+// With a robustness of 1, gateway 1's first query has gateway 2 time its feeds out after 14 s, and
+// the answers to its second may take until 14.7 s. That can happen again 10 s later, if an answer
+// overtakes the second query.
+fn Channel.wait_out_takeover(edit self) {
+  while @gateways[1] is some(running) and not running.gateway.is_querier(@now) { @wait(100ms) }
+  for settled in [13.9s, 9.1s] {
+    @wait(settled)
+    @unsettled_gateway = 2
+    @wait(0.9s)
+    @unsettled_gateway = none
+  }
+}
+
+test "nodes with different timings settle on that of each querier in turn" (setup: Setup) {
   var channel = Channel.new(setup, :all_different)
 
   // A feed may pause while the gateways disagree.
@@ -453,10 +469,9 @@ test "nodes with different timings settle on the querier's, which outlives it" (
 
   for querier in 0..gateway_count {
     channel.expect_lowest_id_asks()
-    expect channel.listeners.all(listener => listener.timing == channel.timings[0])
-    expect channel.gateways.all(
-      slot => (slot?.gateway.timing else channel.timings[0]) == channel.timings[0]
-    )
+    timing = channel.timings[querier]
+    expect channel.listeners.all(listener => listener.timing == timing)
+    expect channel.gateways.all(slot => (slot?.gateway.timing else timing) == timing)
     for _ in 0..10 {
       channel.change_a_filter()
       channel.pause()
@@ -464,6 +479,7 @@ test "nodes with different timings settle on the querier's, which outlives it" (
 
     channel.gateways[querier] = none
     channel.last_crash = channel.now
+    if querier == 0 and channel.timings[1].robustness == 1 { channel.wait_out_takeover() }
     channel.wait(90s)
   }
 }

@@ -112,6 +112,20 @@ test "a gateway that takes over from a quicker one has its answers before the fe
   expect not channel.has_paused
 }
 
+test "with a robustness of 1, going back to a longer response time pauses the other gateway" {
+  timing = Timing { robustness: 1 }
+  var channel = Channel.new([timing, timing])
+  channel.wait_until(60s)
+  channel.send_query(Query { from: 0, timing: Timing { ..timing, response_time: 2s }, check: none })
+
+  // Gateway 1 asks at 186 s and 311 s, and Ann answers just before 188 s and 321 s.
+  for (elapsed, is_on) in [(316.9s, true), (317s, false), (320.9s, false), (321s, true)] {
+    channel.wait_until(elapsed)
+    forwarded = channel.gateways.map(gateway => gateway.forwards(group, source, channel.now))
+    expect forwarded == [true, is_on]
+  }
+}
+
 type Few = Int where 1 <= it <= 4
 data Settings { robustness: Few, query_interval: Few, response_time: Few, repeat_interval: Few }
 
@@ -154,7 +168,8 @@ test "whatever strays were heard, the channel goes back to the timing of whoever
 
   // Each gateway asks in turn, and then dies.
   for index, timing in timings {
-    recovered = gone + timing.query_interval
+    // Its first query may cross another gateway's, which the others may then hear last.
+    recovered = gone + timing.query_interval * 2
     channel.wait_until(recovered)
     expect channel.all_have(timing)
 
