@@ -169,6 +169,19 @@ test "a channel recovers from a stray's timing, which the others never see" {
   ]
 }
 
+test "an upstream departure stops repeating once a stray's robustness has been replaced" {
+  var rig = Rig.new()
+  rig.hear("A", join([1]), 1s)
+  rig.wait_until(60s)
+  rig.relay.hear_upstream_query(general_query(9, Timing { robustness: 1_000_000 }), at(60s), 0)
+  rig.hear("A", departure([1]), 100s)
+  rig.wait_until(156.25s)
+  rig.reports.clear()
+  rig.relay.hear_upstream_query(general_query(1), at(156.25s), 0)
+  rig.wait_until(1h)
+  expect rig.reports == [(157s, departure([1]))]
+}
+
 test "a name that's in use is refused, and an unknown one is ignored" {
   var rig = Rig.new()
   rig.hear("A", join([1]), 1s)

@@ -14,6 +14,7 @@ type Channel {
   draw: Int = draws - 1,
   now: MonotonicTime = at(0s),
   general_queries: List<(Duration, Query<Int, Int>)> = [],
+  last_report: MonotonicTime = at(0s),
   // Whether a gateway has ever failed to forward what Ann wanted.
   has_paused: Bool = false,
 }
@@ -37,6 +38,7 @@ fn Channel.send_query(edit self, query: Query<Int, Int>) {
 }
 
 fn Channel.send_report(edit self, report: Report<Int, Int>) {
+  @last_report = @now
   for index in 0..@gateways.size {
     if @gateways[index].hear_report(report, @now) is some(check) { @send_query(check) }
   }
@@ -124,6 +126,20 @@ test "with a robustness of 1, going back to a longer response time pauses the ot
     forwarded = channel.gateways.map(gateway => gateway.forwards(group, source, channel.now))
     expect forwarded == [true, is_on]
   }
+}
+
+test "a departure stops repeating once the querier has replaced a stray's huge robustness" {
+  var channel = Channel.new([Timing {}])
+  channel.wait_until(60s)
+  channel.send_query(Query { from: 9, timing: Timing { robustness: 1_000_000 }, check: none })
+  channel.wait_until(100s)
+  channel.listen(Filter.nothing())
+  for elapsed in [102s - 1us, 102s, 1h] {
+    channel.wait_until(elapsed)
+    expect channel.is_forwarded() == (elapsed < 102s)
+  }
+
+  expect channel.last_report - at(0s) == 157s
 }
 
 type Few = Int where 1 <= it <= 4
