@@ -25,6 +25,10 @@ pub type Listener<Group: Key + Copy + Owned, Source: Key + Copy + Owned> {
   // The same for earlier checks, whose answers are due at a time that wouldn't do for the latest.
   checked_earlier: Agenda<Map<Group, Filter<Source>>>,
 }
+  // Nothing has more copies to come than the present timing calls for, whichever one it began with.
+  claim every entry in @repeats.waiting() {
+    entry.item.copies_left < @timing.robustness or entry.item.copies_left == 1
+  }
 
 // The copies of a change that are still to be sent. It holds which sources changed but not which
 // way, so that a copy always tells the truth as it is when it's sent.

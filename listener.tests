@@ -1,4 +1,5 @@
 import ./helpers { at, check_query, drops, general_query, wants }
+import ./message { Check }
 import ./timing { draws }
 
 fn new_listener(timing: Timing = Timing {}) -> Listener<Text, Int> { Listener.new(timing) }
@@ -329,4 +330,49 @@ test "a listener's very first join is sent twice, though it rejoined long before
   _ = listener.rejoin(at(0s))
   _ = listener.listen("news", Filter.only([1]), at(50s))
   expect listener.run_until(1h) == [(50.25s, wants("news", Filter.only([1])))]
+}
+
+type Few = Int where 1 <= it <= 6
+type Action = join | rejoin | adopt(Few) | hear_check(Few) | tick
+
+test "each timing that's adopted limits the copies to come, and none adds any" (
+  actions: List<Action>,
+) {
+  var listener = Listener<Int, Int>.new(Timing { robustness: 6 }), robustness = 6, now = at(0s)
+
+  // The group of each join or rejoin, and how many copies it has left.
+  var owed = List<(Int, Int)>()
+  for step, action in [Action.join] + actions + List.filled(5, Action.tick) {
+    match action {
+      :join => if robustness > 1 {
+        _ = listener.listen(step, Filter.everything(), now)
+        owed.push((step, robustness - 1))
+      }
+      :rejoin => for report in listener.rejoin(now) {
+        owed.push((report.group, max(robustness - 1, 1)))
+      }
+      :adopt(adopted) => {
+        robustness = adopted
+        listener.hear_query(Query { from: 5, timing: Timing { robustness }, check: none }, now, 0)
+        expect listener.tick(now).size == listener.groups().size
+        owed = owed.map(((group, left)) => (group, min(left, max(robustness - 1, 1))))
+      }
+      :hear_check(ignored) => {
+        check = Check<Int, Int> { group: -1, sources: Filter.everything(), is_answered: false }
+        listener.hear_query(
+          Query { from: 5, timing: Timing { robustness: ignored }, check },
+          now,
+          0,
+        )
+      }
+      :tick => {
+        now += 1s
+        expect listener.tick(now).map(report => report.group).sorted()
+          == owed.map(((group, _)) => group).sorted()
+        owed = owed.filter(((_, left)) => left > 1).map(((group, left)) => (group, left - 1))
+      }
+    }
+  }
+
+  expect listener.next_tick() == MonotonicTime.distant_future()
 }
