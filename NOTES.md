@@ -38,6 +38,7 @@ Their limits:
 - Only general queries count in the election. A gateway that loses it still finishes the checks that it began.
 - A gateway adopts the timing of one that it defers to, and a listener that of any general query. Deadlines that are already set stay as they are. A check's timing is never adopted, and all of its copies keep the timing that it began with.
 - A gateway goes back to its own timing at the first tick or report once its takeover timeout has passed. So its own checks always have its own timing, however late that tick is.
+- When a listener adopts a timing, the next copy of each change or rejoin keeps its time. A higher robustness adds no copies.
 - A listener answers a check between a quarter and a half of its repeat interval after hearing it, so that the answer can't reach a gateway before the check does. Checks share an answer if its time suits them all. It names those of their sources that are wanted when it's sent, and if there are none, nothing is sent. A listener never stays quiet because another has answered.
 - A late tick sends each thing that's due once, and counts the next interval from then. It never makes a feed outlast its deadline. But its lateness counts as part of the round trip, and if copies are lost, so does that of the ticks that sent them.
 - A check's copies don't catch up after a late tick. They stay a whole interval apart, and the cut stays where it was.

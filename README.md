@@ -91,7 +91,7 @@ Ticks then send copies, as they do for a join, so ask for `next_tick()` again. F
 A rejoin takes time in proportion to what's wanted. With 100,000 groups, it and its copies take under 0.1 s, for a listener or a relay (test/rejoin.stet).
 
 ## When timings differ
-A gateway adopts the timing of one that it defers to, and a listener that of any general query. When a gateway takes over, it goes back to the timing that it was made with, so a channel recovers from a stray without a restart. Its first general query has the shorter of its own response time and the one that it had adopted, so that answers come before feeds end. Deadlines that are set, and checks that have begun, stay as they are.
+A gateway adopts the timing of one that it defers to, and a listener that of any general query. When a gateway takes over, it goes back to the timing that it was made with, so a channel recovers from a stray without a restart. Its first general query has the shorter of its own response time and the one that it had adopted, so that answers come before feeds end. Deadlines that are set, and checks that have begun, stay as they are. Once a listener adopts a timing, no change or rejoin has more than that robustness − 1 copies still to send, or one at a robustness of 1.
 
 A stray with a lower id is still deferred to for its whole takeover timeout, even if that's days: a query interval of 24 h makes it 48 h. Until then nobody asks or checks departures, so unwanted feeds go on, and wanted ones may time out. To recover sooner, restart the gateway with the lowest id.
 

@@ -23,6 +23,13 @@ pub fn Agenda.add(edit self, due: MonotonicTime, take item: Item) {
   @entries.push(Entry { due, item }, is_sooner)
 }
 
+// Edits every item, and leaves its time as it is.
+pub fn Agenda.edit_items(edit self, change: pure fn(edit Item)) {
+  var entries = replace(edit @entries, Heap()).into_list()
+  for edit entry in entries { change(edit entry.item) }
+  @entries = Heap.of(entries, is_sooner)
+}
+
 // Returns the distant future if nothing is waiting.
 pub fn Agenda.next_due(self) -> MonotonicTime {
   claim every entry in @waiting() { result <= entry.due }

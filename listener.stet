@@ -246,7 +246,7 @@ pub fn Listener.hear_query(edit self, query: Query<Group, Source>, now: Monotoni
   due = earliest + random_delay(latest - earliest, draw)
   match query.check {
     none => {
-      @timing = query.timing
+      @adopt(query.timing)
       @general_answer_due = min(@general_answer_due, due)
     }
     some(check) => {
@@ -264,6 +264,16 @@ pub fn Listener.hear_query(edit self, query: Query<Group, Source>, now: Monotoni
       @checked[check.group] = earlier.union(check.sources)
     }
   }
+}
+
+fn Listener.adopt(edit self, timing: Timing) {
+  if timing.robustness < @timing.robustness {
+    // Even a robustness of 1 keeps one copy, in case the report overtook another message.
+    most = max(timing.robustness - 1, 1)
+    @repeats.edit_items(repeat => { repeat.copies_left = min(repeat.copies_left, most) })
+  }
+
+  @timing = timing
 }
 
 // When `tick` next has work to do, which is the distant future if there's none. Ask again after
