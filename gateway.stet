@@ -32,6 +32,7 @@ pub type Gateway<Group: Key + Copy + Owned, Source: Key + Copy + Owned> {
   internal readonly watch: Watch<Group, Source>,
 }
   claim @next_general_query >= @defers_until
+  claim @next_query_timing.startup_interval() <= @own_timing.startup_interval()
 
 // The copies of a check that are still to be sent. They're sent even if the gateway has lost the
 // election since, because its sources are counting down, and they keep to its own timing.
@@ -368,7 +369,8 @@ pub fn Gateway.tick(edit self, now: MonotonicTime) -> List<Query<Group, Source>>
       and query.check is none
       and query.timing == old @next_query_timing
       and @next_query_timing == @own_timing
-      and now <= @next_general_query <= now + @own_timing.query_interval
+      and now + @own_timing.startup_interval() <= @next_general_query
+      and @next_general_query <= now + @own_timing.query_interval
   } else {
     @next_general_query == old @next_general_query and @next_query_timing == old @next_query_timing
   }

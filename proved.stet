@@ -92,6 +92,32 @@ pub fn no_wanted_source_is_blocked(
   }
 }
 
+// The querier sends a general query. The listener answers before the next one is even sent, so no
+// two of them share a report, and each lost message costs at most one round. The query's delay and
+// the listener's lateness may use up all that's allowed for a round trip.
+pub fn answer_comes_before_the_next_query(
+  edit gateway: Gateway<Int, Int>,
+  edit listener: Listener<Int, Int>,
+  asked: MonotonicTime,
+  delay: Duration,
+  lateness: Duration,
+  draw: Draw,
+) {
+  spec timing = old gateway.next_query_timing
+
+  proved require gateway.general_query_due() <= asked
+  require asked + gateway.own_timing.query_interval < MonotonicTime.distant_future()
+  require 0s <= delay and 0s <= lateness
+
+  claim if delay + lateness <= min(timing.repeat_interval, timing.response_time) / 2 {
+    every group: Int, source: Int {
+      listener.will_answer(group, source, gateway.general_query_due() - lateness - 1us)
+    }
+  }
+
+  listener.hear_query(gateway.tick(asked)[0], asked + delay, draw)
+}
+
 // A listener rejoins, and a gateway in any state hears its reports. All that the listener wants is
 // then forwarded for a whole timeout. Nothing else starts, and nothing loses time or is checked.
 pub fn rejoin_restores_every_feed(

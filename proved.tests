@@ -2,7 +2,7 @@
 
 import ./filter { Filter }
 import ./helpers { at }
-import ./timing { draws }
+import ./timing { Timing, draws }
 
 fn wanting(take filter: Filter<Int>) -> Listener<Int, Int> {
   var listener = Listener<Int, Int>.new()
@@ -36,6 +36,13 @@ test "a source that one listener excludes and another wants isn't blocked" {
   listeners = [wanting(Filter.only([1])), wanting(Filter.all_but([1, 2]))]
   no_wanted_source_is_blocked(edit gateway, listeners, 7, 1, at(0s), at(10s), 0)
   expect gateway.filter(7, at(10s)) == Filter.all_but([2])
+}
+
+test "an answer comes before the next query, though the response time is nearly the interval" {
+  timing = Timing { query_interval: 10s, response_time: 9.95s }
+  var gateway = Gateway<Int, Int>.new(1, at(0s), timing), listener = Listener<Int, Int>.new()
+  answer_comes_before_the_next_query(edit gateway, edit listener, at(0s), 400ms, 100ms, draws - 1)
+  expect listener.next_tick() + 100ms < gateway.next_tick()
 }
 
 test "a rejoin restores a feed at a gateway that never heard of it" {

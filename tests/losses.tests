@@ -1,7 +1,8 @@
-// Ann joins at 1 s and stays, while messages are delayed and as many are lost as the robustness is
+// Ann joins and stays, while messages are delayed and as many are lost as the robustness is
 // meant to cover.
 
-import listening { Draw, Filter, Gateway, Listener, Query, Report, Timing }
+import listening { Draw, Filter, Gateway, Listener, Query, Report, Timing, draws }
+import random
 
 const group = 7
 const source = 1
@@ -109,4 +110,55 @@ test "lost reports and slow queries cut nothing, with a response time just under
   )
 
   expect lost == robustness - 1 and delayed == 2
+}
+
+// The robustness is at least 2, and checks may outlast the interest timeout.
+fn random_timing(edit rng: random.Rng) -> Timing {
+  query_interval = [1ms, 10s, 24h][rng.below(3)]
+  Timing {
+    robustness: 2 + rng.below(5),
+    query_interval,
+    response_time: query_interval * [8, 25, 50, 70, 95, 100][rng.below(6)] / 100 - 1us,
+    repeat_interval: query_interval * [1, 10, 70, 500][rng.below(4)] / 100,
+  }
+}
+
+// Races are won and lost at the ends of the range, so those are drawn most.
+fn below(edit rng: random.Rng, limit: Int) -> Int { [0, limit - 1, rng.below(limit)][rng.below(3)] }
+
+fn run_with_losses(edit rng: random.Rng) {
+  timing = random_timing(edit rng)
+  var channel = Channel.new(timing, 1 + rng.below(2))
+  channel.join()
+
+  // Now and then a neighbor leaves.
+  departure = Report { group, wanted: Filter<Int>.nothing(), dropped: Filter.everything() }
+  for round in 0..60 {
+    if not rng.chance(0.03) { continue }
+    left = timing.query_interval * round + below(edit rng, timing.query_interval.micros()) * 1us
+    channel.in_flight.push((start + left, :report(0, departure)))
+  }
+
+  allowance = min(timing.repeat_interval / 4, timing.response_time / 6)
+  (spares_queries, chance) = (rng.chance(0.5), [0.3, 1.0][rng.below(2)])
+  var losses = List<Duration>(), ann_rng = random.new(rng.below(draws))
+  channel.expect_no_break(
+    timing.query_interval * 60,
+    _ => below(edit ann_rng, draws),
+    (now, delivery) => {
+      losses.retain(lost => now - lost <= timing.interest_timeout())
+      is_spared = spares_queries and delivery is not :report(0, _)
+      if is_spared or losses.size == timing.robustness - 1 or not rng.chance(chance) {
+        return below(edit rng, allowance.micros()) * 1us
+      }
+
+      losses.push(now)
+      none
+    },
+  )
+}
+
+test "with any one timing, as many losses as the robustness allows cut nothing" (seed: u32) {
+  var rng = random.new(seed)
+  for _ in 0..20 { run_with_losses(edit rng) }
 }
