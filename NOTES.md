@@ -17,6 +17,7 @@ None.
 11. Once a rejoin's reports are delivered, every feed that's wanted is forwarded again, without waiting for a query.
 12. A rejoin never interrupts a wanted feed, whoever wants it. It leaves alone the listener's filters and timing, the answers and copies that it owes, and a relay's downstream channels and changes.
 13. Once a stray has gone and a remaining gateway is asking, the channel goes back to that gateway's own timing.
+14. With any one timing on a channel, and delays within the allowance, up to robustness − 1 lost messages in a timeout never cut a wanted feed.
 
 Their limits:
 - In rules 1, 2, 11 and 12, "delivered" means either of these:
@@ -39,6 +40,7 @@ Their limits:
 - A gateway adopts the timing of one that it defers to, and a listener that of any general query. Deadlines that are already set stay as they are. A check's timing is never adopted, and all of its copies keep the timing that it began with.
 - A gateway goes back to its own timing at the first tick or report once its takeover timeout has passed. So its own checks always have its own timing, however late that tick is.
 - When a listener adopts a timing, the next copy of each change or rejoin keeps its time. A higher robustness adds no copies.
+- A listener spreads its answer to a general query over the response time. If that's near or above a quarter of the query interval, it leaves off up to half of the repeat interval or of the response time, whichever is less, so that it has answered before the querier next asks. General queries that still overlap, as two gateways' may, share the sooner answer.
 - A listener answers a check between a quarter and a half of its repeat interval after hearing it, so that the answer can't reach a gateway before the check does. Checks share an answer if its time suits them all. It names those of their sources that are wanted when it's sent, and if there are none, nothing is sent. A listener never stays quiet because another has answered.
 - A late tick sends each thing that's due once, and counts the next interval from then. It never makes a feed outlast its deadline. But its lateness counts as part of the round trip, and if copies are lost, so does that of the ticks that sent them.
 - A check's copies don't catch up after a late tick. They stay a whole interval apart, and the cut stays where it was.

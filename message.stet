@@ -42,5 +42,5 @@ pub fn Query.hold_time(self) -> Duration {
 
 // The longest that a listener may wait before it answers.
 pub fn Query.response_time(self) -> Duration {
-  if @check is none { @timing.response_time } else { @timing.check_response_time() }
+  if @check is none { @timing.general_response_time() } else { @timing.check_response_time() }
 }

@@ -7,7 +7,7 @@ pub data Timing {
   robustness: Robustness = 2,
   // The time between general queries.
   query_interval: Duration = 125s,
-  // Listeners spread their answers to a general query over this long.
+  // Listeners spread their answers to a general query over at most this long.
   response_time: Duration = 10s,
   // The time between the copies of a change or a check.
   repeat_interval: Duration = 1s,
@@ -84,6 +84,13 @@ pub fn Timing.overtaking_limit(self) -> Duration { @repeat_interval / 4 }
 // The time between a new gateway's first few general queries.
 pub fn Timing.startup_interval(self) -> Duration { max(@query_interval / 4, @response_time) }
 
+// Listeners answer a general query within this long. It leaves time for a round trip before the
+// next one, or the two could share an answer, and a single loss would cost both.
+pub fn Timing.general_response_time(self) -> Duration {
+  round_trip = min(@repeat_interval, @response_time) / 2
+  min(@response_time, @startup_interval() - round_trip)
+}
+
 pub const draws = 1_000_000
 
 // A random number that picks a delay, from none at 0 to nearly the longest allowed at `draws - 1`.
@@ -92,7 +99,7 @@ pub type Draw = Int where 0 <= it < draws
 pub fn random_delay(limit: Duration, draw: Draw) -> Duration {
   require limit >= 0s
 
-  claim 0s <= result <= limit
+  claim result == 0s or 0s < result < limit
 
   Int(i128(limit.micros()) * draw / draws) * 1us
 }

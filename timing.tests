@@ -6,6 +6,7 @@ test "the default timeouts" {
   expect timing.check_response_time() == 500ms
   expect timing.overtaking_limit() == 250ms
   expect timing.startup_interval() == 31.25s
+  expect timing.general_response_time() == 10s
 }
 
 test "the timeouts follow the settings" {
@@ -16,6 +17,7 @@ test "the timeouts follow the settings" {
   expect timing.check_response_time() == 50ms
   expect timing.overtaking_limit() == 25ms
   expect timing.startup_interval() == 4s
+  expect timing.general_response_time() == 3.95s
 }
 
 expect Timing.of(2, 125s, 10s, 1s) == Timing {}
