@@ -342,3 +342,42 @@ test "sources are freed as usual once a slow timing has gone, however it went" {
 
   expect gateway.interests.is_empty()
 }
+
+fn Filter.listed(self) -> List<Source> {
+  match self {
+    :include(sources) | :exclude(sources) => sources.keys()
+  }
+}
+
+// Ticks the gateway whenever it asks, and then passes in a report. Returns the checks that it sent.
+fn checks_until(
+  edit gateway: Gateway<Text, Int>,
+  report: Report<Text, Int>,
+  elapsed: Duration,
+) -> List<Check<Text, Int>> {
+  var sent = List<Query<Text, Int>>()
+  while gateway.next_tick() <= at(elapsed) { sent.append(gateway.tick(gateway.next_tick())) }
+  if gateway.hear_report(report, at(elapsed)) is some(query) { sent.push(query) }
+  sent.filter_map(query => query.check)
+}
+
+test "checks stay short while everything is dropped each second, and a viewer keeps switching" {
+  var gateway = new_gateway()
+  for second in 1..=1000 {
+    (elapsed, source) = (second * 1s, second / 5)
+    var reports: List<(Duration, Report<Text, Int>)> = [(0s, drops("news", Filter.everything()))]
+    answer = wants("news", Filter.only([source]))
+    if second % 5 == 0 {
+      reports.push((0.1s, Report { ..answer, dropped: Filter.only([source - 1]) }))
+    }
+
+    reports.push((0.4s, answer))
+    for (offset, report) in reports {
+      watched = if offset == 0.4s { source } else { (second - 1) / 5 }
+      expect second == 1 or gateway.forwards("news", watched, at(elapsed + offset))
+      for check in checks_until(edit gateway, report, elapsed + offset) {
+        expect check.sources.listed().size <= 10
+      }
+    }
+  }
+}
