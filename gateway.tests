@@ -1,3 +1,4 @@
+import random
 import ./helpers { at, check_query, drops, general_query, wants }
 
 fn new_gateway(id: GatewayId = 5) -> Gateway<Text, Int> { Gateway.new(id, at(0s)) }
@@ -377,6 +378,36 @@ test "checks stay short while everything is dropped each second, and a viewer ke
       expect second == 1 or gateway.forwards("news", watched, at(elapsed + offset))
       for check in checks_until(edit gateway, report, elapsed + offset) {
         expect check.sources.listed().size <= 10
+      }
+    }
+  }
+}
+
+// Names some of the three sources that are in fashion.
+fn random_filter(edit rng: random.Rng, newest: Int, exclude_chance: F64) -> Filter<Int> {
+  named = rng.sample([newest - 2, newest - 1, newest], rng.below(3))
+  if rng.chance(exclude_chance) { Filter.all_but(named) } else { Filter.only(named) }
+}
+
+test "only sources that a report has lately named are listed in a check, or kept" (seed: u32) {
+  var rng = random.new(seed), elapsed = 0s, last_named = Map<Int, Duration>()
+  timing = Timing { robustness: 1 + rng.below(3), query_interval: 5s, response_time: 1s }
+  var gateway = Gateway<Text, Int>.new(5, at(0s), timing)
+  (wants_rest, drops_rest) = ([0.0, 0.02, 0.3][rng.below(3)], [0.0, 0.5, 1.0][rng.below(3)])
+  for step in 0..400 {
+    elapsed += [0s, 100ms, 400ms, 1s][rng.below(4)]
+    wanted = random_filter(edit rng, step / 4, wants_rest)
+    dropped = random_filter(edit rng, step / 4, drops_rest)
+    for source in wanted.listed() + dropped.listed() { last_named[source] = elapsed }
+    for check in checks_until(edit gateway, Report { group: "news", wanted, dropped }, elapsed) {
+      for source in check.sources.listed() {
+        expect elapsed - last_named[source] <= (timing.check_timeout() + timing.repeat_interval) * 2
+      }
+    }
+
+    for interest in gateway.interests.values() + gateway.unanswered.values() {
+      for source, _ in interest.listed {
+        expect elapsed - last_named[source] <= timing.interest_timeout() + timing.query_interval
       }
     }
   }
