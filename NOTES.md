@@ -18,6 +18,7 @@ None.
 12. A rejoin never interrupts a wanted feed, whoever wants it. It leaves alone the listener's filters and timing, the answers and copies that it owes, and a relay's downstream channels and changes.
 13. Once a stray has gone and a remaining gateway is asking, the channel goes back to that gateway's own timing.
 14. With any one timing on a channel, and delays within the allowance, up to robustness − 1 lost messages in a timeout never cut a wanted feed.
+15. A check's size depends on what's wanted or lately dropped, never on how long the channel has run.
 
 Their limits:
 - In rules 1, 2, 11 and 12, "delivered" means either of these:
@@ -31,7 +32,7 @@ Their limits:
 - Messages are plain values. There are no IGMPv3 or MLDv2 packets.
 - A report that excludes a source leaves its deadline alone. RFC 3376 sometimes renews it, which would break rules 3 and 4.
 - A source that's both wanted and dropped in one report counts as wanted.
-- A departure never puts a cut off. The querier checks every source that's dropped, even one that it isn't forwarding, unless its own check for that source is still running and unanswered.
+- A departure never puts a cut off. The querier checks every source that's dropped, even one that it isn't forwarding, unless its own check for that source is still running and unanswered. A check with an exclude list asks about those too.
 - With a robustness of 1, a check is still sent twice if one of its sources was renewed in the last quarter of a repeat interval, or is already ending or ended at the querier, since it could overtake a report. So is a join within a quarter of a repeat interval of the listener's first, since it could overtake a check that the listener missed. The same goes for a rejoin, and a join within that time of one. So is a departure within that time of any of the listener's reports. A listener's copy follows a quarter of an interval later.
 - A rejoin's copies are like a join's: each names the sources that the rejoin did, and drops any that the listener has left since. Each rejoin has its own copies, however close together they come.
 - A new gateway forwards nothing until it hears reports. It asks at once, and its first `robustness` general queries are a quarter of the query interval apart, or the response time if that's longer. If it defers before its first tick, it doesn't ask, and may block a wanted source for up to a query interval.

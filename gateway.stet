@@ -166,14 +166,16 @@ pub fn Gateway.hear_report(
     }
   }
 
-  // The querier asks about just what's dropped, unless it's already waiting to hear about it.
+  // The querier asks about just what's dropped. It leaves out what it's already waiting to hear
+  // about, unless the check has an exclude list, which that would make longer.
   claim every group: Group, source: Source {
     is_dropped =
       group == report.group and report.dropped.has(source) and not report.wanted.has(source)
     is_repeated = (old self).is_checking(group, source, now)
       and not (old self).forwards(group, source, now + @timing.check_timeout())
+    excludes = result?.check?.sources is some(:exclude(_))
     (result is some(query) and query.asks_about(group, source))
-      == (@is_querier(now) and is_dropped and not is_repeated)
+      == (@is_querier(now) and is_dropped and (excludes or not is_repeated))
   }
 
   // That wait starts with a check, and lasts until an answer or the check's timeout.
@@ -229,9 +231,13 @@ fn Gateway.start_check(
   // report that this one didn't, or heard it later. Only a repeated departure starts nothing new.
   unchecked = dropped.difference(lasting_past(@unanswered, group, dropped, now))
 
-  // A check that began under a slower timing doesn't count, if it would end after this one.
-  sources = unchecked.union(lasting_past(@interests, group, dropped, cutoff))
-  if sources.is_empty() { return none }
+  // A running check doesn't count if it would end after this one, as when the clock goes backward.
+  needed = unchecked.union(lasting_past(@interests, group, dropped, cutoff))
+  if needed.is_empty() { return none }
+
+  // An exclude list doesn't leave out the sources whose checks are still running. They'd stay out
+  // of step with the rest, and be listed for as long as such departures kept coming.
+  sources = if needed is :exclude(_) { dropped } else { needed }
 
   copies_left = @copies_after_first(group, sources, now)
   if edit @interests.get(group) is some(interest) {

@@ -236,6 +236,14 @@ test "a crowd that leaves at once starts only one check" {
   expect gateway.hear_report(drops("news", filter), at(12s)) == check_query(5, filter)
 }
 
+test "an exclude list asks again about a source that's being checked, and doesn't put off its cut" {
+  var gateway = forwarding(Filter.only([1, 2]))
+  _ = gateway.hear_report(drops("news", Filter.only([1])), at(10s))
+  dropped = Filter.all_but([3])
+  expect gateway.hear_report(drops("news", dropped), at(11s)) == check_query(5, dropped)
+  expect gateway.deadline("news", 1) == at(12s) and gateway.deadline("news", 2) == at(13s)
+}
+
 test "a source that isn't forwarded is checked too, which doesn't start it" {
   var gateway = forwarding(Filter.nothing())
   dropped = each(Filter.only([1]), Filter.everything())
