@@ -77,7 +77,7 @@ Messages may arrive in any order, if each takes under a quarter of the repeat in
 
 Nothing is authenticated, and memory grows with what's reported, so on a channel that you don't trust, screen messages before you pass them in.
 
-`forwards` takes two hash lookups, or about 70 to 110 ns among a million groups (bench/main.stet). A message with an include list costs time in proportion to that list, and one with an exclude list also walks its group's listed sources. So does each call of `filter` or `next_expiry`.
+`forwards` takes two hash lookups, or about 70 to 110 ns among a million groups (bench/main.stet). A message with an include list costs time in proportion to that list, and one with an exclude list also walks its group's listed sources. So does each call of `filter` or `next_expiry`. Sources that ended long ago cost nothing: a million departures from everything, among 200,000 sources that come and go, take about 0.5 s, or 1.5 s at a relay (test/churn.stet).
 
 ## When to rejoin
 Call `rejoin` as soon as a listener's link, or a relay's upstream link, has come back or been switched to a spare, and send what it returns. Even a short break can lose a join, or a check that needed an answer. Without a rejoin, that feed stays off until the next general query is answered, which can take over two minutes.
@@ -161,14 +161,14 @@ These are proved with Ints for channels, groups and sources.
 
 A relay keeps the rules for a gateway and a listener too, but that's only tested, since no proof says that it passes each message and tick on to them. What's proved of a relay starts from what its gateways forward.
 
-**A source that a listener wants stays forwarded** (proved_channel.stet). That's at every moment, once the listener's join has had time to arrive, and at any gateway, whether or not it's asking. It holds from one general query to the next and through takeovers, whatever other listeners exclude or drop, however their departures overlap, whenever the listener rejoins, and in any order of delivery.
+**A source that a listener wants stays forwarded** (proved_channel.stet). That's at every moment, once the listener's join has had time to arrive, and at any gateway, whether or not it's asking. It holds from one general query to the next and through takeovers, even one where it goes back to another timing, whatever other listeners exclude or drop, however their departures overlap, whenever the listener rejoins, and in any order of delivery.
 
-If the listener rejoins after a break, the source is forwarded again once the rejoin has had time to arrive, whatever happened to either side in the break. A gateway that restarts, and is ticked at once, forwards it again after a response time, a round trip and a tick's lateness.
+If the listener rejoins after a break, the source is forwarded again once the rejoin has had time to arrive, whatever happened to either side in the break. A gateway that restarts with the channel's timing, and is ticked at once, forwards it again after a response time, a round trip and a tick's lateness.
 
 The proof assumes that:
 - Apart from those breaks, every query reaches the listener, and every report of its own reaches the gateway. So it doesn't cover other lost messages, or a listener that starts or comes back while a query that it has missed is on its way.
-- Each message takes under a quarter of the repeat interval. Two messages and a tick's lateness take under half of it, and three messages and two ticks' lateness take under half of the response time. That goes for the timing of every gateway.
-- Gateways with lower ids send their general queries with this gateway's timing.
+- Each message takes under a quarter of the repeat interval. Two messages and a tick's lateness take under half of it, and three messages and two ticks' lateness take under half of the response time. That goes for the timing of every gateway and every query.
+- Gateways with lower ids send their general queries with this gateway's timing. If it was made with another, none of those is on its way as it takes over. So the proof doesn't cover a gateway that defers to one which changes the channel's timing.
 - The timeouts, and the clock, are nowhere near the limits of a `MonotonicTime`.
 
 These are in proved.stet:
@@ -177,6 +177,7 @@ These are in proved.stet:
 - **A departure is checked.** The querier checks every source that's dropped, even one that it isn't forwarding, unless its own check for that source is still running and unanswered. Any other gateway that hears the check ends the feed within the check's timeout, if no report renews it. That a feed still ends when a stale report arrives after the check is only tested.
 - **One departure doesn't cut off a source that another listener wants,** whatever either side heard before. If it shortens that source's time at the querier, and the check and its answer are delivered on time, the source is renewed in full before it ends.
 - **The answers to a general query unblock all that's wanted,** whatever the gateway heard before.
+- **A listener's answer to a general query is due before that gateway's next one,** at any timing, if the query's delay and the listener's lateness take no more than half of the repeat interval and half of the response time. That feeds then survive lost messages is only tested.
 - **A rejoin restores every feed.** Once any gateway hears the reports that `rejoin` returns, all that the listener wants has at least a whole timeout left there. Those reports change no other deadline, shorten none and start no check. A later copy can start one, because it drops whatever the listener has left since. That the copies are sent is only tested.
 - `filter` agrees with `forwards`, and holds until `next_expiry` if nothing more is heard.
 
@@ -195,14 +196,18 @@ These are claims on single calls:
 - A listener's rejoin returns one report for each of its `groups`. They ask for exactly what it wants and drop nothing. Its filters, its timing and the answers and copies that it owes stay as they were.
 - A gateway defers exactly when it hears a general query from a lower id, and sends none of its own until the takeover timeout has passed.
 - A gateway adopts the timing of just those queries, and a listener that of any general query. Neither adopts a check's.
+- After any tick or report, a gateway that's asking has the timing that it was made with. Its general queries carry that timing, apart from the shorter response time in the first after a takeover.
+- No change or rejoin ever has more copies planned than the listener's present robustness − 1, or one at a robustness of 1. That just so many are sent is only tested.
 
 ## What's only tested
 - The exact lengths of the timeouts, the schedule of queries and repeats, the lists from `groups`, freeing memory, and the formats.
+- That a check lists, and a gateway keeps, only sources that a report has lately named.
 - That `next_tick()` moves on after a tick, and `next_change()` after changes are collected. The proofs would allow a node that asked again at once, for ever.
 - Whole channels, by simulation (tests/channel.tests), with links that are even, uneven, jittery or shuffled, and ticks that are early or late:
   - Several gateways agree on one querier, and on its timing if they start with their own. They and the listeners go back to it after strays (tests/strays.tests).
   - A feed ends soon after its last listener leaves, at every gateway. That includes just after a gateway has restarted, and each loss adds a repeat interval. It may last until its timeout after a crash, while ticks are minutes late, or if messages are both lost and out of order.
   - Nothing wanted is cut off as listeners and gateways crash and restart, or by up to robustness − 1 lost messages in each timeout. Losses and crashes are tested apart, since a loss during a takeover can pause a feed for about a query interval.
+  - Those losses cut nothing with any one timing, from milliseconds to days and with a response time up to the query interval (tests/losses.tests, where ticks are on time).
   - A rejoin keeps no feed from ending. After a break, its copies make up for a missed check that arrives after it, or for a report that's lost (also tests/breaks.tests and tests/overtaking.tests). Both together can leave a feed off until the next general query.
   - Feeds come back after ticks have been minutes late.
   - Slow queries and quick reports do no harm, if everyone hears each at the same time, and the round trip is within 0.5 s.

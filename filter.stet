@@ -49,6 +49,8 @@ pub fn Filter.difference(self, other: Filter<Source>) -> Filter<Source> {
     result.has(source) == (@has(source) and not other.has(source))
   }
 
+  claim (result is :exclude(_)) == (self is :exclude(_) and other is :include(_))
+
   match (self, other) {
     (:include(a), :include(b)) => :include(a.difference(b))
     (:include(a), :exclude(b)) => :include(common(a, b))
@@ -61,6 +63,8 @@ pub fn Filter.union(take self, other: Filter<Source>) -> Filter<Source> {
   claim every source: Source {
     result.has(source) == ((old self).has(source) or other.has(source))
   }
+
+  claim (result is :exclude(_)) == (old self is :exclude(_) or other is :exclude(_))
 
   match take self {
     :include(a) => match other {

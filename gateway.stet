@@ -32,7 +32,10 @@ pub type Gateway<Group: Key + Copy + Owned, Source: Key + Copy + Owned> {
   internal readonly watch: Watch<Group, Source>,
 }
   claim @next_general_query >= @defers_until
-  claim @next_query_timing.startup_interval() <= @own_timing.startup_interval()
+  // An adopted timing lasts no longer than the next general query, which is the takeover.
+  claim @timing == @own_timing or @next_general_query == @defers_until
+  claim @next_query_timing.response_time <= min(@timing.response_time, @own_timing.response_time)
+  claim @next_query_timing.query_interval == @own_timing.query_interval
 
 // The copies of a check that are still to be sent. They're sent even if the gateway has lost the
 // election since, because its sources are counting down, and they keep to its own timing.
@@ -303,6 +306,13 @@ pub fn Gateway.hear_query(edit self, query: Query<Group, Source>, now: Monotonic
   claim @id == old @id and @own_timing == old @own_timing and identical(@repeats, old @repeats)
   claim identical(@unanswered, old @unanswered)
   claim @timing == if query.check is none and query.from < @id { query.timing } else { old @timing }
+  claim @next_query_timing
+    == if query.check is none and query.from < @id {
+      Timing { ..@own_timing, response_time: min(@own_timing.response_time, @timing.response_time) }
+    } else {
+      old @next_query_timing
+    }
+
   claim @keeps_watch(old self, now)
 
   if query.from == @id { return }
@@ -319,10 +329,13 @@ pub fn Gateway.hear_query(edit self, query: Query<Group, Source>, now: Monotonic
   // Only a general query renews everyone's interest. If a check could put off the takeover too, a
   // querier that died just after one would be replaced too late.
   if query.from < @id {
-    @adopt(query.timing, now)
+    @timing = query.timing
     @defers_until = now + query.timing.takeover_timeout()
     @next_general_query = @defers_until
     @startup_queries = 0
+
+    // A far slower timing may have put the next sweep off for days.
+    @next_sweep = min(@next_sweep, @defers_until)
 
     // At a takeover, the deadlines that the adopted timing set only allow for its response time.
     response_time = min(@own_timing.response_time, query.timing.response_time)
@@ -332,14 +345,9 @@ pub fn Gateway.hear_query(edit self, query: Query<Group, Source>, now: Monotonic
 
 // A report may come before the tick that's due, and the gateway is the querier for that too.
 fn Gateway.take_over_if_due(edit self, now: MonotonicTime) {
-  if @is_querier(now) and @timing != @own_timing { @adopt(@own_timing, now) }
-}
-
-fn Gateway.adopt(edit self, timing: Timing, now: MonotonicTime) {
-  @timing = timing
-
-  // A far slower timing may have put the next sweep off for days.
-  @next_sweep = min(@next_sweep, now + timing.takeover_timeout())
+  if not @is_querier(now) or @timing == @own_timing { return }
+  @timing = @own_timing
+  @next_sweep = min(@next_sweep, now + @timing.query_interval)
 }
 
 // When `tick` next has work to do. Ask again after each call that edits the gateway.

@@ -163,6 +163,8 @@ pub fn lasting_past<Group: Key + Copy + Owned, Source: Key + Copy + Owned>(
     result.has(source) == (sources.has(source) and time < deadline)
   }
 
+  claim if sources is :include(_) { result is :include(_) }
+
   interest = interests.get(group) else return Filter.nothing()
   interest.wanted_at(time, sources)
 }

@@ -4,7 +4,12 @@
 import ./gateway { Gateway, says_answered }
 import ./listener { Listener, asks_for }
 import ./message { Query, Report }
-import ./timing { Draw }
+import ./timing { Draw, Timing }
+
+// A querier has its own timing, even before the tick that its takeover calls for.
+fn timing_at(gateway: Gateway<Int, Int>, now: MonotonicTime) -> Timing {
+  if gateway.is_querier(now) { gateway.own_timing } else { gateway.timing }
+}
 
 // Somebody leaves, and `stayer` still wants the source. Either the source loses no time, or it's
 // still forwarded when the slowest answer arrives, and that answer renews it in full.
@@ -19,7 +24,7 @@ pub fn departure_spares_the_others(
   draw: Draw,
 ) -> Bool {
   require stayer.wants(group, source)
-  require 0s <= latency and latency * 4 < gateway.timing.repeat_interval
+  require 0s <= latency and latency * 4 < gateway.own_timing.repeat_interval
 
   claim result
 
@@ -47,12 +52,19 @@ fn deliver(
 ) {
   proved require every report in reports { report.group != group or not report.dropped.has(source) }
 
-  claim gateway.timing == old gateway.timing
+  claim if old gateway.timing == old gateway.own_timing { gateway.timing == old gateway.timing }
   claim if asks_for(reports, group, source) {
-    gateway.deadline(group, source) >= now + gateway.timing.interest_timeout()
+    gateway.deadline(group, source) >= now + timing_at(old gateway, now).interest_timeout()
   }
 
-  for report in reports { _ = gateway.hear_report(report, now) }
+  for at, report in reports {
+    invariant timing_at(gateway, now) == timing_at(old gateway, now)
+    invariant if asks_for(reports[..at], group, source) {
+      gateway.deadline(group, source) >= now + timing_at(old gateway, now).interest_timeout()
+    }
+
+    _ = gateway.hear_report(report, now)
+  }
 }
 
 // Once the listeners' answers to a general query are in, a source that any of them wants isn't
@@ -126,28 +138,23 @@ pub fn rejoin_restores_every_feed(
   sent: MonotonicTime,
   heard: MonotonicTime,
 ) -> List<Query<Int, Int>> {
+  spec timeout = heard + timing_at(old gateway, heard).interest_timeout()
+
   claim result.is_empty()
   claim every group: Int, source: Int {
     was = (old gateway).deadline(group, source)
     gateway.deadline(group, source)
-      == if (old listener).wants(group, source) {
-        max(was, heard + gateway.timing.interest_timeout())
-      } else {
-        was
-      }
+      == if (old listener).wants(group, source) { max(was, timeout) } else { was }
   }
 
   var checks = List<Query<Int, Int>>()
   reports = listener.rejoin(sent)
   for at, report in reports {
+    invariant timing_at(gateway, heard) == timing_at(old gateway, heard) and checks.is_empty()
     invariant every group: Int, source: Int {
       was = (old gateway).deadline(group, source)
       gateway.deadline(group, source)
-        == if asks_for(reports[..at], group, source) {
-          max(was, heard + gateway.timing.interest_timeout())
-        } else {
-          was
-        }
+        == if asks_for(reports[..at], group, source) { max(was, timeout) } else { was }
     }
 
     if gateway.hear_report(report, heard) is some(check) { checks.push(check) }
@@ -178,10 +185,11 @@ pub fn interest_ends_on_time(
   events: [(MonotonicTime, Event)],
   now: MonotonicTime,
 ) {
-  spec timeout = heard + old gateway.timing.interest_timeout()
+  spec timeout = heard + timing_at(old gateway, heard).interest_timeout()
 
   require report.wanted.has(source)
-  require gateway.deadline(report.group, source) <= heard + gateway.timing.interest_timeout()
+  require gateway.deadline(report.group, source)
+    <= heard + timing_at(gateway, heard).interest_timeout()
   proved require every entry in events {
     entry.0 <= now and not concerns(entry.1, report.group, source)
   }
@@ -209,7 +217,7 @@ pub fn last_departure_ends_the_feed(
   events: [(MonotonicTime, Event)],
 ) -> List<Query<Int, Int>> {
   spec group = departure.group
-  spec cutoff = heard + old gateway.timing.check_timeout()
+  spec cutoff = heard + old gateway.own_timing.check_timeout()
 
   require gateway.is_querier(heard)
   require departure.dropped.has(source) and not departure.wanted.has(source)
@@ -292,7 +300,7 @@ pub fn departure_ends_the_feed_elsewhere(
   check_heard: MonotonicTime,
 ) {
   spec group = departure.group
-  spec timeout = old querier.timing.check_timeout()
+  spec timeout = old querier.own_timing.check_timeout()
 
   require querier.is_querier(heard) and other.id != querier.id
   require departure.dropped.has(source) and not departure.wanted.has(source)

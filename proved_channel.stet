@@ -30,6 +30,11 @@ pub fn Limits.suit(self, timing: Timing) -> Bool {
     and timing.repeat_interval * timing.robustness < longest_timeout
 }
 
+// They have to suit each timing that a gateway has, or will go back to.
+pub fn Limits.suit_gateway(self, gateway: Gateway<Int, Int>) -> Bool {
+  @suit(gateway.timing) and @suit(gateway.own_timing) and @suit(gateway.next_query_timing)
+}
+
 pub data SentQuery { at: MonotonicTime, query: Query<Int, Int> }
 pub data SentReport { at: MonotonicTime, report: Report<Int, Int> }
 
@@ -53,13 +58,13 @@ pub type Channel {
     @gateway.forwards(@group, @source, @now)
   }
 
-  claim @limits.suit(@gateway.timing) and start_of_time <= @now <= end_of_time
+  claim @limits.suit_gateway(@gateway) and start_of_time <= @now <= end_of_time
   claim @now <= @gateway.general_query_due() + @limits.lateness
   claim @gateway.general_query_due() <= @now + @gateway.timing.takeover_timeout()
   claim every sent in @queries_to_listener { sent.at <= @now <= sent.at + @limits.latency }
   claim every sent in @reports_to_gateway { sent.at <= @now <= sent.at + @limits.latency }
   claim every sent in @queries_to_gateway {
-    sent.at <= @now <= sent.at + @limits.latency and @allows(sent.query)
+    sent.at <= @now <= sent.at + @limits.latency and @allows(sent.query, sent.at)
   }
 
   claim every sent in @queries_to_gateway {
@@ -72,9 +77,13 @@ pub type Channel {
     @will_renew_before(max(@deadline(), @informed + 1us)) or @has_time_to_ask()
   }
 
-// The gateways that this one would defer to share its timing.
-fn Channel.allows(self, query: Query<Int, Int>) -> Bool {
-  @limits.suit(query.timing) and (not @is_deferred_to(query) or query.timing == @gateway.timing)
+// The gateways that this one would defer to share its timing. If that isn't its own, their queries
+// arrive before it would take over and go back to its own.
+spec fn Channel.allows(self, query: Query<Int, Int>, sent: MonotonicTime) -> Bool {
+  is_own = query.timing == @gateway.own_timing and query.timing == @gateway.next_query_timing
+  keeps_timing = is_own or sent + @limits.latency < @gateway.general_query_due()
+  @limits.suit(query.timing)
+    and (not @is_deferred_to(query) or (query.timing == @gateway.timing and keeps_timing))
 }
 
 fn Channel.is_deferred_to(self, query: Query<Int, Int>) -> Bool {
@@ -118,7 +127,13 @@ spec fn Channel.will_renew_before(self, time: MonotonicTime) -> Bool {
 // by another gateway's, whose answer has come first.
 spec fn Channel.has_time_to_ask(self) -> Bool {
   asked = @gateway.general_query_due() + @limits.lateness
-  asked + @limits.to_hear_back(@gateway.timing.response_time) < @deadline()
+  timing = if @now < @gateway.general_query_due() {
+    @gateway.timing
+  } else {
+    @gateway.next_query_timing
+  }
+
+  asked + @limits.to_hear_back(timing.response_time) < @deadline()
     and every sent in @queries_to_gateway {
       if @is_deferred_to(sent.query) { sent.at + @gateway.timing.interest_timeout() <= @deadline() }
     }
@@ -183,7 +198,7 @@ pub fn Channel.reconnect(
   take gateway: Gateway<Int, Int>,
   take listener: Listener<Int, Int>,
 ) {
-  require @limits.suit(gateway.timing)
+  require @limits.suit_gateway(gateway)
   proved require @now <= gateway.general_query_due() + @limits.lateness
   proved require gateway.general_query_due() <= @now + gateway.timing.takeover_timeout()
 
@@ -220,7 +235,7 @@ pub fn Channel.hear_another_listener(edit self, report: Report<Int, Int>) {
 }
 
 pub fn Channel.another_gateway_sends(edit self, query: Query<Int, Int>) {
-  require @allows(query)
+  proved require @allows(query, @now)
 
   @queries_to_listener.push(SentQuery { at: @now, query })
   @queries_to_gateway.push(SentQuery { at: @now, query })

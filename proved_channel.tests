@@ -78,3 +78,21 @@ test "a source outlasts a rejoin, and comes back at a spare gateway that won't a
   expect channel.informed == channel.now + slowest.latency
   channel.run_for(1h, each(0, draws - 1))
 }
+
+test "a source outlasts a takeover by a gateway that goes back to another timing" {
+  var channel = Channel.new(7, 1, slowest, 5, Timing {}, Timing {}, start)
+  channel.listen(7, Filter.only([1]))
+  timing = each(
+    Timing { query_interval: 20s, response_time: 2s },
+    Timing { query_interval: 10m, response_time: 1m },
+  )
+  query = Query<Int, Int> { from: 4, timing, check: none }
+  var gateway = copy channel.gateway
+  gateway.hear_query(query, start)
+  channel.reconnect(gateway, channel.listener)
+  channel.another_gateway_sends(query)
+  channel.run_for(10s, 0)
+  expect channel.gateway.timing == timing
+  channel.run_for(1h, draws - 1)
+  expect channel.gateway.timing == Timing {} and channel.informed == start + slowest.latency
+}

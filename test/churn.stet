@@ -8,15 +8,14 @@ const seconds = 1_000_000
 const group = 0
 
 fn churn(hear: fn(Report<Int, Int>, MonotonicTime)) {
-  nothing = Filter<Int>.nothing()
   for second in 1..=seconds {
     (now, wanted) = (start + second * 1s, Filter.only([second / 5]))
-    hear(Report { group, wanted: nothing, dropped: Filter.everything() }, now)
+    hear(Report { group, wanted: Filter.nothing(), dropped: Filter.everything() }, now)
     if second % 5 == 0 {
       hear(Report { group, wanted, dropped: Filter.only([second / 5 - 1]) }, now + 0.1s)
     }
 
-    hear(Report { group, wanted, dropped: nothing }, now + 0.4s)
+    hear(Report { group, wanted, dropped: Filter.nothing() }, now + 0.4s)
   }
 }
 
