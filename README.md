@@ -79,6 +79,13 @@ Nothing is authenticated, and memory grows with what's reported, so on a channel
 
 `forwards` takes two hash lookups, or about 70 to 110 ns among a million groups (bench/main.stet). A message with an include list costs time in proportion to that list, and one with an exclude list also walks its group's listed sources. So does each call of `filter` or `next_expiry`. Sources that ended long ago cost nothing: a million departures from everything, among 200,000 sources that come and go, take about 0.5 s, or 1.5 s at a relay (test/churn.stet).
 
+## Bursts
+One call can return many messages, and pacing them is up to you. A listener or a relay that wants 5,000 groups answers each general query with 5,000 reports at once. A rejoin, its copies and a channel's removal come in bursts too.
+
+**Queue or batch them, and don't drop any.** Answers come in the same order every time, so a link that keeps only the first 1,000 loses the other 4,000 feeds for good, whatever the robustness.
+
+A message's wait in that queue counts as part of its delay. So the wait, the time on the link and any lateness of the tick must together be under a quarter of the repeat interval and a sixth of the response time (250 ms by default), even for the last of a burst. If your link can't clear a burst that quickly, raise the repeat interval, and if need be the response time, for the whole channel.
+
 ## When to rejoin
 Call `rejoin` as soon as a listener's link, or a relay's upstream link, has come back or been switched to a spare, and send what it returns. Even a short break can lose a join, or a check that needed an answer. Without a rejoin, that feed stays off until the next general query is answered, which can take over two minutes.
 
