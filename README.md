@@ -115,6 +115,8 @@ A gateway that's never asked keeps nothing for this. One that has been keeps a c
 ## A relay
 A relay is an ordinary gateway on each of its downstream channels, which you name by keys of any type. On the upstream channel it's an ordinary listener that wants all that they forward. Each channel has its own timing and election.
 
+**Relays mustn't form a loop,** as two would if each had the other's upstream channel as a downstream one. A relay can't tell another relay's reports from a listener's, so those in a loop keep renewing each other's interest, and forward a feed for ever after its last listener has left. Nothing in the package detects that.
+
 ```stet
 import net/listening { Filter, Listener, Outgoing, Relay }
 
