@@ -1,7 +1,7 @@
 # Notes
 
 ## Open questions about the spec
-None.
+- Should the other gateways adopt the shortened response time of a takeover's first query? They do, as they would any timing. With a robustness of 1, that can pause a feed at those gateways though nothing was lost (README.md).
 
 ## Rules that must always hold
 1. With reports delivered, one listener's departure never cuts off a source that another still wants.
