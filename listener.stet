@@ -215,7 +215,13 @@ pub fn Listener.rejoin(edit self, now: MonotonicTime) -> List<Report<Group, Sour
 
   @hearing_since = max(@hearing_since, now)
   var reports = List<Report<Group, Source>>()
-  for group in @groups() {
+  groups = @groups()
+  for at, group in groups {
+    // The proof is found without this, but only by a long search.
+    invariant every other: Group, source: Source {
+      asks_for(reports, other, source) == (groups[..at].has(other) and @wants(other, source))
+    }
+
     // A plain copy would cost as much as the longest that a relay's list has ever been.
     wanted = @wanted_among(group, Filter.everything())
     reports.push(@announce(group, wanted, Filter.nothing(), now))
