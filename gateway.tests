@@ -1,5 +1,5 @@
 import random
-import ./helpers { at, check_query, drops, general_query, wants }
+import ./helpers { at, check_query, drops, general_query, tick_until, wants }
 
 fn new_gateway(id: GatewayId = 5) -> Gateway<Text, Int> { Gateway.new(id, at(0s)) }
 
@@ -60,16 +60,7 @@ test "next_expiry gives each time at which the filter shrinks" {
 
 // Ticks the gateway whenever it asks, and returns the times at which it sends a general query.
 fn general_query_times(edit gateway: Gateway<Text, Int>, until: Duration) -> List<Duration> {
-  var times = List<Duration>()
-  while gateway.next_tick() <= at(until) {
-    now = gateway.next_tick()
-    expect gateway.tick(now - 1us).is_empty()
-    for query in gateway.tick(now) {
-      if query.check is none { times.push(now - at(0s)) }
-    }
-  }
-
-  times
+  tick_until(edit gateway, until).filter(sent => sent.1.check is none).map(sent => sent.0)
 }
 
 test "a new gateway asks at once, again soon, and then at each interval" {
@@ -309,7 +300,7 @@ test "groups that have ended are freed, whether or not the gateway is the querie
   var gateway = forwarding(Filter.everything())
   if each(false, true) { gateway.hear_query(general_query(4), at(200s)) }
   gateway.hear(wants("sport", Filter.all_but([1])), 200s)
-  _ = general_query_times(edit gateway, 400s)
+  tick_until(edit gateway, 400s)
   expect gateway.interests.keys() == ["sport"]
   expect gateway.filter("sport", at(400s)) == Filter.all_but([1])
 }
@@ -319,7 +310,7 @@ test "a source is freed within a query interval of its end, though its group liv
   gateway.hear(wants("news", Filter.only([1, 2, 3, 4])), 0s)
   for round in 1..=2 {
     _ = gateway.hear_report(drops("news", Filter.only([round])), at((round - 1) * 125s))
-    _ = general_query_times(edit gateway, round * 125s)
+    tick_until(edit gateway, round * 125s)
     interest = gateway.interests.get("news") else panic("sources 3 and 4 are still wanted")
     expect interest.deadline(round) == MonotonicTime.distant_past()
   }
@@ -339,14 +330,14 @@ test "sources are freed as usual once a slow timing has gone, however it went" {
   gateway.hear_query(general_query(4, slow), at(0s))
   is_replaced = each(false, true)
   gone = if is_replaced { 1h } else { slow.takeover_timeout() }
-  _ = general_query_times(edit gateway, gone)
+  tick_until(edit gateway, gone)
   for round in 0..5 {
     if is_replaced {
       gateway.hear_query(general_query(1), at(gone + round * 125s))
     }
 
     if round == 0 { gateway.hear(wants("news", Filter.only([1])), gone) }
-    _ = general_query_times(edit gateway, gone + (round + 1) * 125s)
+    tick_until(edit gateway, gone + (round + 1) * 125s)
   }
 
   expect gateway.interests.is_empty()
@@ -364,8 +355,7 @@ fn checks_until(
   report: Report<Text, Int>,
   elapsed: Duration,
 ) -> List<Check<Text, Int>> {
-  var sent = List<Query<Text, Int>>()
-  while gateway.next_tick() <= at(elapsed) { sent.append(gateway.tick(gateway.next_tick())) }
+  var sent = tick_until(edit gateway, elapsed).map(((_, query)) => query)
   if gateway.hear_report(report, at(elapsed)) is some(query) { sent.push(query) }
   sent.filter_map(query => query.check)
 }

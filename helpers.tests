@@ -1,5 +1,6 @@
 import ./feeds { Change }
 import ./filter { Filter }
+import ./gateway { Gateway }
 import ./message { Check, GatewayId, Query, Report }
 import ./timing { Timing }
 
@@ -33,4 +34,20 @@ pub fn starts(group: Str, take started: Filter<Int>) -> Change<Text, Int> {
 
 pub fn stops(group: Str, take stopped: Filter<Int>) -> Change<Text, Int> {
   Change { group, started: Filter.nothing(), stopped }
+}
+
+// Ticks the gateway whenever it asks, and returns what it sent, each with its time. Nothing may be
+// due any sooner than it said.
+pub fn tick_until(edit gateway: Gateway<Text, Int>, elapsed: Duration) -> ignorable List<(
+  Duration,
+  Query<Text, Int>,
+)> {
+  var sent = List<(Duration, Query<Text, Int>)>()
+  while gateway.next_tick() <= at(elapsed) {
+    now = gateway.next_tick()
+    expect gateway.tick(now - 1us).is_empty()
+    for query in gateway.tick(now) { sent.push((now - at(0s), query)) }
+  }
+
+  sent
 }

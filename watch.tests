@@ -1,5 +1,5 @@
 import ./gateway { Gateway }
-import ./helpers { at, check_query, drops, general_query, starts, stops, wants }
+import ./helpers { at, check_query, drops, general_query, starts, stops, tick_until, wants }
 import ./message { Report }
 
 // It finds its first changes in one way, and later ones in another.
@@ -7,10 +7,6 @@ fn new_gateway(has_been_asked: Bool = true) -> Gateway<Text, Int> {
   var gateway = Gateway<Text, Int>.new(5, at(0s))
   if has_been_asked { expect gateway.take_changes(at(0s)).is_empty() }
   gateway
-}
-
-fn tick_until(edit gateway: Gateway<Text, Int>, elapsed: Duration) {
-  while gateway.next_tick() <= at(elapsed) { _ = gateway.tick(gateway.next_tick()) }
 }
 
 fn hear(edit gateway: Gateway<Text, Int>, report: Report<Text, Int>, elapsed: Duration) {
