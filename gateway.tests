@@ -139,6 +139,22 @@ test "a report that comes between a takeover and its tick gets the gateway's own
   expect gateway.tick(at(10.1s)) == [check]
 }
 
+test "a gateway that takes over on a report can defer again before its tick" {
+  quick = Timing { query_interval: 20s, response_time: 2s }
+  var gateway = new_gateway()
+  tick_until(edit gateway, 0s)
+  gateway.hear_query(general_query(4, quick), at(0s))
+  expect gateway.next_tick() == at(41s)
+  gateway.hear(wants("news", Filter.only([1])), 42s)
+  gateway.hear_query(general_query(4, quick), at(43s))
+  gateway.hear(wants("news", Filter.only([2])), 43s)
+  expect gateway.tick(at(43s)).is_empty()
+  expect gateway.deadline("news", 1) == at(312s) and gateway.deadline("news", 2) == at(87s)
+  expect tick_until(edit gateway, 312s - 1us)
+    == [(84s, general_query(5, Timing { response_time: 2s })), (209s, general_query(5))]
+  expect gateway.filter("news", at(312s - 1us)) == Filter.only([1])
+}
+
 // A querier that heard at the start that this is wanted, and has no general query due for a while.
 fn forwarding(wanted: Filter<Int>, timing: Timing = Timing {}) -> Gateway<Text, Int> {
   var gateway = Gateway<Text, Int>.new(5, at(0s), timing)
@@ -233,6 +249,30 @@ test "an exclude list asks again about a source that's being checked, and doesn'
   dropped = Filter.all_but([3])
   expect gateway.hear_report(drops("news", dropped), at(11s)) == check_query(5, dropped)
   expect gateway.deadline("news", 1) == at(12s) and gateway.deadline("news", 2) == at(13s)
+}
+
+test "a departure that overlaps a running check has only its other sources checked" {
+  (first, rest) =
+    each((Filter.only([1]), Filter.only([2])), (Filter.all_but([3]), Filter.only([3])))
+
+  all = first.union(rest)
+  var gateway = new_gateway()
+  tick_until(edit gateway, 1s)
+  gateway.hear(wants("news", all), 1s)
+  expect gateway.hear_report(drops("news", first), at(10s)) == check_query(5, first)
+  expect gateway.hear_report(drops("news", all), at(10.5s)) == check_query(5, rest)
+  expect tick_until(edit gateway, 12s - 1us)
+    == [(11s, check_query(5, first)), (11.5s, check_query(5, rest))]
+
+  for (elapsed, forwarded) in [
+    (12s - 1us, all),
+    (12s, rest),
+    (12.5s - 1us, rest),
+    (12.5s, Filter<Int>.nothing()),
+  ] {
+    expect tick_until(edit gateway, elapsed).is_empty()
+    expect gateway.filter("news", at(elapsed)) == forwarded
+  }
 }
 
 test "a source that isn't forwarded is checked too, which doesn't start it" {

@@ -251,6 +251,23 @@ fn Listener.run_until(edit self, elapsed: Duration) -> ignorable List<(
   sent
 }
 
+test "a general answer leaves time for a round trip before a new gateway's next query" {
+  (query_interval, answered) = each((40s, 54.75s), (42s, 55s))
+  var listener = new_listener()
+  _ = listener.listen("news", Filter.only([1]), at(1s))
+  listener.run_until(50s)
+  listener.hear_query(general_query(5, Timing { query_interval }), at(50s), 500_000)
+  expect listener.run_until(1h) == [(answered, wants("news", Filter.only([1])))]
+}
+
+test "after a quicker timing is adopted, the next copy keeps its time and the rest follow that" {
+  var listener = new_listener(Timing { robustness: 5, repeat_interval: 4s })
+  _ = listener.listen("news", Filter.only([1]), at(1s))
+  listener.hear_query(general_query(5, Timing { robustness: 3 }), at(2s), 900_000)
+  report = wants("news", Filter.only([1]))
+  expect listener.run_until(1h) == [(5s, report), (6s, report), (11s, report)]
+}
+
 test "a rejoin asks for all that's wanted of each group, and is repeated" {
   var listener = new_listener()
   _ = listener.listen("7", Filter.only([1, 2]), at(1s))

@@ -94,6 +94,21 @@ test "upstream hears of a source's first channel at once, and of its last after 
   expect rig.departures() == [(12s, departure([1])), (13s, departure([1]))]
 }
 
+test "when one channel drops everything, upstream keeps the source that another wants" {
+  var rig = Rig.new()
+  rig.hear("A", wants("news", Filter.everything()), 1s)
+  expect rig.hear("B", join([1]), 5s).is_empty()
+  _ = rig.changes(5s)
+  rig.hear("A", drops("news", Filter.everything()), 10s)
+  expect rig.changes(12s) == [stopped_on("A", Filter.everything())]
+  expect rig.route(1, 12s) == ["B"] and rig.route(2, 12s).is_empty()
+
+  rig.wait_until(30s)
+  (check, rest) = (check_query(5, Filter.everything()), drops("news", Filter.all_but([1])))
+  expect rig.queries.filter(sent => sent.0 > 0s) == [(10s, "A", check), (11s, "A", check)]
+  expect rig.reports.filter(sent => sent.0 >= 5s) == [(12s, rest), (13s, rest)]
+}
+
 test "a late tick doesn't answer for a source that has ended" {
   var rig = Rig.new()
   rig.hear("A", join([1]), 1s)
