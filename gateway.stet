@@ -2,6 +2,7 @@
 // and does the asking unless a gateway with a lower id does.
 
 import ./agenda { Agenda }
+import ./election { Election }
 import ./feeds { Change, Feeds }
 import ./filter { Filter }
 import ./interest { Interest, Interests, deadline_in, lasting_past }
@@ -11,31 +12,19 @@ import ./watch { Watch }
 
 pub type Gateway<Group: Key + Copy + Owned, Source: Key + Copy + Owned> {
   pub readonly id: GatewayId,
-  // The querier's timing, which is the gateway's own unless it has deferred to another.
+  // The querier's timing, which is the gateway's own unless it has deferred to another. After a
+  // takeover, it's still the adopted one until the next tick or report.
   pub readonly timing: Timing,
-  // The timing that it was made with.
-  internal readonly own_timing: Timing,
-  // What its next general query carries. After a takeover, that may ask for quicker answers.
-  internal readonly next_query_timing: Timing,
+  internal readonly election: Election,
   internal readonly interests: Interests<Group, Source>,
   // The sources that its own checks are waiting to hear about, each until its check's cutoff.
   unanswered: Interests<Group, Source>,
-  // Until this time, another gateway is the querier.
-  defers_until: MonotonicTime,
-  next_general_query: MonotonicTime,
-  // How many more general queries follow at the shorter startup interval.
-  startup_queries: Int,
   repeats: Agenda<Repeat<Group, Source>>,
-  // When to free what has ended. No answer depends on this being done in time.
-  next_sweep: MonotonicTime,
   // What the caller has been told is forwarded.
   internal readonly watch: Watch<Group, Source>,
 }
-  claim @next_general_query >= @defers_until
-  // An adopted timing lasts no longer than the next general query, which is the takeover.
-  claim @timing == @own_timing or @next_general_query == @defers_until
-  claim @next_query_timing.response_time <= min(@timing.response_time, @own_timing.response_time)
-  claim @next_query_timing.query_interval == @own_timing.query_interval
+  // The field is a copy for callers, who can't see the election.
+  claim @timing == @election.timing
 
 // The copies of a check that are still to be sent. They're sent even if the gateway has lost the
 // election since, because its sources are counting down, and they keep to its own timing.
@@ -59,26 +48,21 @@ pub fn Gateway.new(
 
   claim result.is_querier(now) and result.next_tick() == now
   claim result.general_query_due() == now and result.id == id and result.timing == timing
-  claim result.own_timing == timing and result.next_query_timing == timing
+  claim result.election.own_timing == timing and result.election.next_query_timing == timing
   claim result.is_watched(now) and result.watch.told.is_empty()
 
   Gateway {
     id,
     timing,
-    own_timing: timing,
-    next_query_timing: timing,
+    election: Election.new(timing, now),
     interests: Map(),
     unanswered: Map(),
-    defers_until: MonotonicTime.distant_past(),
-    next_general_query: now,
-    startup_queries: timing.robustness - 1,
     repeats: Agenda.new(),
-    next_sweep: now + timing.query_interval,
     watch: Watch.new(Map(), now),
   }
 }
 
-pub fn Gateway.is_querier(self, now: MonotonicTime) -> Bool { now >= @defers_until }
+pub fn Gateway.is_querier(self, now: MonotonicTime) -> Bool { @election.is_querier(now) }
 
 // Whether a message that this source sent to this group should be forwarded.
 pub fn Gateway.forwards(self, group: Group, source: Source, now: MonotonicTime) -> Bool {
@@ -202,10 +186,12 @@ pub fn Gateway.hear_report(
   }
 
   claim if result is some(query) { query.check is some(check) and not check.is_answered }
-  claim @id == old @id and @own_timing == old @own_timing and @defers_until == old @defers_until
-  claim @timing == if @is_querier(now) { @own_timing } else { old @timing }
-  claim @next_general_query == old @next_general_query
-  claim @next_query_timing == old @next_query_timing
+  claim @id == old @id
+    and @election.own_timing == old @election.own_timing
+    and @election.defers_until == old @election.defers_until
+  claim @timing == if @is_querier(now) { @election.own_timing } else { old @timing }
+  claim @election.next_general_query == old @election.next_general_query
+  claim @election.next_query_timing == old @election.next_query_timing
   claim @keeps_watch(old self, now)
 
   @take_over_if_due(now)
@@ -296,21 +282,26 @@ pub fn Gateway.hear_query(edit self, query: Query<Group, Source>, now: Monotonic
       }
   }
 
-  claim @next_general_query
+  claim @election.next_general_query
     == if query.check is none and query.from < @id {
-      @defers_until
+      @election.defers_until
     } else {
-      old @next_general_query
+      old @election.next_general_query
     }
 
-  claim @id == old @id and @own_timing == old @own_timing and identical(@repeats, old @repeats)
+  claim @id == old @id
+    and @election.own_timing == old @election.own_timing
+    and identical(@repeats, old @repeats)
   claim identical(@unanswered, old @unanswered)
   claim @timing == if query.check is none and query.from < @id { query.timing } else { old @timing }
-  claim @next_query_timing
+  claim @election.next_query_timing
     == if query.check is none and query.from < @id {
-      Timing { ..@own_timing, response_time: min(@own_timing.response_time, @timing.response_time) }
+      Timing {
+        ..@election.own_timing,
+        response_time: min(@election.own_timing.response_time, @timing.response_time),
+      }
     } else {
-      old @next_query_timing
+      old @election.next_query_timing
     }
 
   claim @keeps_watch(old self, now)
@@ -329,31 +320,19 @@ pub fn Gateway.hear_query(edit self, query: Query<Group, Source>, now: Monotonic
   // Only a general query renews everyone's interest. If a check could put off the takeover too, a
   // querier that died just after one would be replaced too late.
   if query.from < @id {
-    @timing = query.timing
-    @defers_until = now + query.timing.takeover_timeout()
-    @next_general_query = @defers_until
-    @startup_queries = 0
-
-    // A far slower timing may have put the next sweep off for days.
-    @next_sweep = min(@next_sweep, @defers_until)
-
-    // At a takeover, the deadlines that the adopted timing set only allow for its response time.
-    response_time = min(@own_timing.response_time, query.timing.response_time)
-    @next_query_timing = Timing { ..@own_timing, response_time }
+    @election.defer(query.timing, now)
+    @timing = @election.timing
   }
 }
 
 // A report may come before the tick that's due, and the gateway is the querier for that too.
 fn Gateway.take_over_if_due(edit self, now: MonotonicTime) {
-  if not @is_querier(now) or @timing == @own_timing { return }
-  @timing = @own_timing
-  @next_sweep = min(@next_sweep, now + @timing.query_interval)
+  @election.take_over_if_due(now)
+  @timing = @election.timing
 }
 
 // When `tick` next has work to do. Ask again after each call that edits the gateway.
-pub fn Gateway.next_tick(self) -> MonotonicTime {
-  min(@next_general_query, min(@repeats.next_due(), @next_sweep))
-}
+pub fn Gateway.next_tick(self) -> MonotonicTime { min(@election.next_due(), @repeats.next_due()) }
 
 // Returns the queries that are due, for the caller to send. It does no harm to call it early.
 pub fn Gateway.tick(edit self, now: MonotonicTime) -> List<Query<Group, Source>> {
@@ -378,50 +357,55 @@ pub fn Gateway.tick(edit self, now: MonotonicTime) -> List<Query<Group, Source>>
     query.from == @id and (query.check is not none or @is_querier(now))
   }
 
-  claim if now >= old @next_general_query {
+  claim if now >= old @election.next_general_query {
     result.first() is some(query)
       and query.check is none
-      and query.timing == old @next_query_timing
-      and @next_query_timing == @own_timing
-      and now + @own_timing.startup_interval() <= @next_general_query
-      and @next_general_query <= now + @own_timing.query_interval
+      and query.timing == old @election.next_query_timing
+      and @election.next_query_timing == @election.own_timing
+      and now + @election.own_timing.startup_interval() <= @election.next_general_query
+      and @election.next_general_query <= now + @election.own_timing.query_interval
   } else {
-    @next_general_query == old @next_general_query and @next_query_timing == old @next_query_timing
+    @election.next_general_query == old @election.next_general_query
+      and @election.next_query_timing == old @election.next_query_timing
   }
 
-  claim @id == old @id and @own_timing == old @own_timing and @defers_until == old @defers_until
-  claim @timing == if @is_querier(now) { @own_timing } else { old @timing }
+  claim @id == old @id
+    and @election.own_timing == old @election.own_timing
+    and @election.defers_until == old @election.defers_until
+  claim @timing == if @is_querier(now) { @election.own_timing } else { old @timing }
   claim @keeps_watch(old self, now)
 
   @take_over_if_due(now)
-  if now >= @next_sweep {
-    sweep(edit @interests, now)
-    sweep(edit @unanswered, now)
-    @watch.sweep(@interests, now)
-    @next_sweep = now + @timing.query_interval
-  }
+  if @election.take_sweep(now) { @free_ended(now) }
 
   var queries = List<Query<Group, Source>>()
-  if now >= @next_general_query {
-    queries.push(Query { from: @id, timing: @next_query_timing, check: none })
-    @next_query_timing = @own_timing
-    if @startup_queries > 0 {
-      @startup_queries -= 1
-      @next_general_query = now + @timing.startup_interval()
-    } else {
-      @next_general_query = now + @timing.query_interval
-    }
+  if @election.take_general_query(now) is some(timing) {
+    queries.push(Query { from: @id, timing, check: none })
   }
 
+  @repeat_due_checks(edit queries, now)
+  queries
+}
+
+fn Gateway.free_ended(edit self, now: MonotonicTime) {
+  sweep(edit @interests, now)
+  sweep(edit @unanswered, now)
+  @watch.sweep(@interests, now)
+}
+
+// Adds the copies that are due to `queries`, and plans the ones after them.
+fn Gateway.repeat_due_checks(
+  edit self,
+  edit queries: List<Query<Group, Source>>,
+  now: MonotonicTime,
+) {
   for repeat in @repeats.take_due(now) {
     queries.append(@repeated_checks(repeat))
     if repeat.copies_left > 1 {
-      next = now + @own_timing.repeat_interval
+      next = now + @election.own_timing.repeat_interval
       @repeats.add(next, Repeat { ..repeat, copies_left: repeat.copies_left - 1 })
     }
   }
-
-  queries
 }
 
 // Splits a check into the sources that nobody has answered for yet, and the rest.
@@ -442,7 +426,7 @@ fn Gateway.repeated_checks(self, repeat: Repeat<Group, Source>) -> List<Query<Gr
   for (sources, is_answered) in [(repeat.sources.difference(answered), false), (answered, true)] {
     if sources.is_empty() { continue }
     check = Check { group: repeat.group, sources, is_answered }
-    queries.push(Query { from: @id, timing: @own_timing, check })
+    queries.push(Query { from: @id, timing: @election.own_timing, check })
   }
 
   queries
@@ -462,7 +446,7 @@ fn sweep<Group: Key + Copy + Owned, Source: Key + Copy + Owned>(
   interests.retain((_, interest) => not interest.has_ended(now))
 }
 
-pub spec fn Gateway.general_query_due(self) -> MonotonicTime { @next_general_query }
+pub spec fn Gateway.general_query_due(self) -> MonotonicTime { @election.next_general_query }
 
 // No change from `now` on can be missed.
 pub spec fn Gateway.is_watched(self, now: MonotonicTime) -> Bool { @watch.follows(@interests, now) }

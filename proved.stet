@@ -4,12 +4,7 @@
 import ./gateway { Gateway, says_answered }
 import ./listener { Listener, asks_for }
 import ./message { Query, Report }
-import ./timing { Draw, Timing }
-
-// A querier has its own timing, even before the tick that its takeover calls for.
-fn timing_at(gateway: Gateway<Int, Int>, now: MonotonicTime) -> Timing {
-  if gateway.is_querier(now) { gateway.own_timing } else { gateway.timing }
-}
+import ./timing { Draw }
 
 // Somebody leaves, and `stayer` still wants the source. Either the source loses no time, or it's
 // still forwarded when the slowest answer arrives, and that answer renews it in full.
@@ -24,7 +19,7 @@ pub fn departure_spares_the_others(
   draw: Draw,
 ) -> Bool {
   require stayer.wants(group, source)
-  require 0s <= latency and latency * 4 < gateway.own_timing.repeat_interval
+  require 0s <= latency and latency * 4 < gateway.election.own_timing.repeat_interval
 
   claim result
 
@@ -52,15 +47,20 @@ fn deliver(
 ) {
   proved require every report in reports { report.group != group or not report.dropped.has(source) }
 
-  claim if old gateway.timing == old gateway.own_timing { gateway.timing == old gateway.timing }
+  claim if old gateway.timing == old gateway.election.own_timing {
+    gateway.timing == old gateway.timing
+  }
+
   claim if asks_for(reports, group, source) {
-    gateway.deadline(group, source) >= now + timing_at(old gateway, now).interest_timeout()
+    gateway.deadline(group, source)
+      >= now + (old gateway).election.timing_at(now).interest_timeout()
   }
 
   for at, report in reports {
-    invariant timing_at(gateway, now) == timing_at(old gateway, now)
+    invariant gateway.election.timing_at(now) == (old gateway).election.timing_at(now)
     invariant if asks_for(reports[..at], group, source) {
-      gateway.deadline(group, source) >= now + timing_at(old gateway, now).interest_timeout()
+      gateway.deadline(group, source)
+        >= now + (old gateway).election.timing_at(now).interest_timeout()
     }
 
     _ = gateway.hear_report(report, now)
@@ -115,10 +115,10 @@ pub fn answer_comes_before_the_next_query(
   lateness: Duration,
   draw: Draw,
 ) {
-  spec timing = old gateway.next_query_timing
+  spec timing = old gateway.election.next_query_timing
 
   proved require gateway.general_query_due() <= asked
-  require asked + gateway.own_timing.query_interval < MonotonicTime.distant_future()
+  require asked + gateway.election.own_timing.query_interval < MonotonicTime.distant_future()
   require 0s <= delay and 0s <= lateness
 
   claim if delay + lateness <= min(timing.repeat_interval, timing.response_time) / 2 {
@@ -138,7 +138,7 @@ pub fn rejoin_restores_every_feed(
   sent: MonotonicTime,
   heard: MonotonicTime,
 ) -> List<Query<Int, Int>> {
-  spec timeout = heard + timing_at(old gateway, heard).interest_timeout()
+  spec timeout = heard + (old gateway).election.timing_at(heard).interest_timeout()
 
   claim result.is_empty()
   claim every group: Int, source: Int {
@@ -150,7 +150,8 @@ pub fn rejoin_restores_every_feed(
   var checks = List<Query<Int, Int>>()
   reports = listener.rejoin(sent)
   for at, report in reports {
-    invariant timing_at(gateway, heard) == timing_at(old gateway, heard) and checks.is_empty()
+    invariant gateway.election.timing_at(heard) == (old gateway).election.timing_at(heard)
+      and checks.is_empty()
     invariant every group: Int, source: Int {
       was = (old gateway).deadline(group, source)
       gateway.deadline(group, source)
@@ -185,11 +186,11 @@ pub fn interest_ends_on_time(
   events: [(MonotonicTime, Event)],
   now: MonotonicTime,
 ) {
-  spec timeout = heard + timing_at(old gateway, heard).interest_timeout()
+  spec timeout = heard + (old gateway).election.timing_at(heard).interest_timeout()
 
   require report.wanted.has(source)
-  require gateway.deadline(report.group, source)
-    <= heard + timing_at(gateway, heard).interest_timeout()
+  proved require gateway.deadline(report.group, source)
+    <= heard + gateway.election.timing_at(heard).interest_timeout()
   proved require every entry in events {
     entry.0 <= now and not concerns(entry.1, report.group, source)
   }
@@ -217,7 +218,7 @@ pub fn last_departure_ends_the_feed(
   events: [(MonotonicTime, Event)],
 ) -> List<Query<Int, Int>> {
   spec group = departure.group
-  spec cutoff = heard + old gateway.own_timing.check_timeout()
+  spec cutoff = heard + old gateway.election.own_timing.check_timeout()
 
   require gateway.is_querier(heard)
   require departure.dropped.has(source) and not departure.wanted.has(source)
@@ -300,7 +301,7 @@ pub fn departure_ends_the_feed_elsewhere(
   check_heard: MonotonicTime,
 ) {
   spec group = departure.group
-  spec timeout = old querier.own_timing.check_timeout()
+  spec timeout = old querier.election.own_timing.check_timeout()
 
   require querier.is_querier(heard) and other.id != querier.id
   require departure.dropped.has(source) and not departure.wanted.has(source)

@@ -2,7 +2,7 @@
 
 import ./filter { Filter }
 import ./helpers { at }
-import ./timing { draws }
+import ./timing { Timing, draws }
 
 fn wanting(take filter: Filter<Int>) -> Listener<Int, Int> {
   var listener = Listener<Int, Int>.new()

@@ -32,7 +32,9 @@ pub fn Limits.suit(self, timing: Timing) -> Bool {
 
 // They have to suit each timing that a gateway has, or will go back to.
 pub fn Limits.suit_gateway(self, gateway: Gateway<Int, Int>) -> Bool {
-  @suit(gateway.timing) and @suit(gateway.own_timing) and @suit(gateway.next_query_timing)
+  @suit(gateway.timing)
+    and @suit(gateway.election.own_timing)
+    and @suit(gateway.election.next_query_timing)
 }
 
 pub data SentQuery { at: MonotonicTime, query: Query<Int, Int> }
@@ -80,7 +82,8 @@ pub type Channel {
 // The gateways that this one would defer to share its timing. If that isn't its own, their queries
 // arrive before it would take over and go back to its own.
 spec fn Channel.allows(self, query: Query<Int, Int>, sent: MonotonicTime) -> Bool {
-  is_own = query.timing == @gateway.own_timing and query.timing == @gateway.next_query_timing
+  is_own = query.timing == @gateway.election.own_timing
+    and query.timing == @gateway.election.next_query_timing
   keeps_timing = is_own or sent + @limits.latency < @gateway.general_query_due()
   @limits.suit(query.timing)
     and (not @is_deferred_to(query) or (query.timing == @gateway.timing and keeps_timing))
@@ -130,7 +133,7 @@ spec fn Channel.has_time_to_ask(self) -> Bool {
   timing = if @now < @gateway.general_query_due() {
     @gateway.timing
   } else {
-    @gateway.next_query_timing
+    @gateway.election.next_query_timing
   }
 
   asked + @limits.to_hear_back(timing.response_time) < @deadline()
