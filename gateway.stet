@@ -5,7 +5,7 @@ import ./agenda { Agenda }
 import ./election { Election }
 import ./feeds { Change, Feeds }
 import ./filter { Filter }
-import ./interest { Interest, Interests, deadline_in, lasting_past }
+import ./interest { Interest, Interests, deadline_in, lasting_past, unlisted_deadline_in }
 import ./message { Check, GatewayId, Query, Report }
 import ./timing { Timing }
 import ./watch { Watch }
@@ -27,7 +27,7 @@ pub type Gateway<Group: Key + Copy + Owned, Source: Key + Copy + Owned> {
   claim @timing == @election.timing
 
 // The copies of a check that are still to be sent. They're sent even if the gateway has lost the
-// election since, because its sources are counting down, and they keep to its own timing.
+// election since, because its sources are counting down.
 type Repeat<Group: Key + Copy + Owned, Source: Key + Copy + Owned> {
   group: Group,
   sources: Filter<Source>,
@@ -208,25 +208,17 @@ pub fn Gateway.hear_report(
   @start_check(report.group, report.dropped.difference(report.wanted), now)
 }
 
+// Only the querier starts a check, so a check and all of its copies have the gateway's own timing.
 fn Gateway.start_check(
   edit self,
   group: Group,
-  dropped: Filter<Source>,
+  take dropped: Filter<Source>,
   now: MonotonicTime,
 ) -> Query<Group, Source>? {
-  cutoff = now + @timing.check_timeout()
-
-  // A source that's ending or has ended here is checked too, since another gateway may have heard a
-  // report that this one didn't, or heard it later. Only a repeated departure starts nothing new.
-  unchecked = dropped.difference(lasting_past(@unanswered, group, dropped, now))
-
-  // A running check doesn't count if it would end after this one, as when the clock goes backward.
-  needed = unchecked.union(lasting_past(@interests, group, dropped, cutoff))
-  if needed.is_empty() { return none }
-
-  // An exclude list doesn't leave out the sources whose checks are still running. They'd stay out
-  // of step with the rest, and be listed for as long as such departures kept coming.
-  sources = if needed is :exclude(_) { dropped } else { needed }
+  timing = @election.own_timing
+  cutoff = now + timing.check_timeout()
+  sources = @sources_to_check(group, dropped, now, cutoff)
+  if sources.is_empty() { return none }
 
   copies_left = @copies_after_first(group, sources, now)
   if edit @interests.get(group) is some(interest) {
@@ -236,11 +228,35 @@ fn Gateway.start_check(
 
   @unanswered.get_or_insert(group, Interest.new()).extend(sources, cutoff)
   if copies_left > 0 {
-    repeat = Repeat { group, sources, cutoff, copies_left }
-    @repeats.add(now + @timing.repeat_interval, repeat)
+    @repeats.add(now + timing.repeat_interval, Repeat { group, sources, cutoff, copies_left })
   }
 
-  Query { from: @id, timing: @timing, check: Check { group, sources, is_answered: false } }
+  Query { from: @id, timing, check: Check { group, sources, is_answered: false } }
+}
+
+// A dropped source needs a check unless one is already running that will end it by `cutoff`. That
+// goes even for a source that's ending or has ended here, since another gateway may have heard a
+// report that this one didn't, or heard it later.
+fn Gateway.sources_to_check(
+  self,
+  group: Group,
+  take dropped: Filter<Source>,
+  now: MonotonicTime,
+  cutoff: MonotonicTime,
+) -> Filter<Source> {
+  // If the sources that no list names need one, the check has an exclude list. That doesn't leave
+  // out the sources whose checks are still running. They'd stay out of step with the rest, and be
+  // listed for as long as such departures kept coming.
+  if dropped is :exclude(_) {
+    is_running = now < unlisted_deadline_in(@unanswered, group)
+    if not is_running or cutoff < unlisted_deadline_in(@interests, group) { return dropped }
+  }
+
+  running = lasting_past(@unanswered, group, dropped, now)
+
+  // A running check can end after this one if the clock has gone backward.
+  outlasting = lasting_past(@interests, group, dropped, cutoff)
+  dropped.difference(running).union(outlasting)
 }
 
 // A report that has only just renewed a source may reach another gateway after the check, and undo
@@ -252,9 +268,10 @@ fn Gateway.copies_after_first(
   sources: Filter<Source>,
   now: MonotonicTime,
 ) -> Int {
-  if @timing.robustness > 1 { return @timing.robustness - 1 }
-  settled = now - @timing.overtaking_limit() + @timing.interest_timeout()
-  dated = lasting_past(@interests, group, sources, now + @timing.check_timeout())
+  timing = @election.own_timing
+  if timing.robustness > 1 { return timing.robustness - 1 }
+  settled = now - timing.overtaking_limit() + timing.interest_timeout()
+  dated = lasting_past(@interests, group, sources, now + timing.check_timeout())
   recent = lasting_past(@interests, group, sources, settled)
   if recent.is_empty() and sources.difference(dated).is_empty() { 0 } else { 1 }
 }

@@ -151,6 +151,14 @@ pub fn deadline_in<Group: Key + Copy + Owned, Source: Key + Copy + Owned>(
   interest.deadline(source)
 }
 
+// The deadline that a group's sources share if they aren't listed.
+pub fn unlisted_deadline_in<Group: Key + Copy + Owned, Source: Key + Copy + Owned>(
+  interests: Interests<Group, Source>,
+  group: Group,
+) -> MonotonicTime {
+  interests.get(group)?.unlisted else MonotonicTime.distant_past()
+}
+
 // Returns those of a group's sources whose deadlines are after `time`.
 pub fn lasting_past<Group: Key + Copy + Owned, Source: Key + Copy + Owned>(
   interests: Interests<Group, Source>,
@@ -163,7 +171,8 @@ pub fn lasting_past<Group: Key + Copy + Owned, Source: Key + Copy + Owned>(
     result.has(source) == (sources.has(source) and time < deadline)
   }
 
-  claim if sources is :include(_) { result is :include(_) }
+  claim (result is :exclude(_))
+    == (sources is :exclude(_) and time < unlisted_deadline_in(interests, group))
 
   interest = interests.get(group) else return Filter.nothing()
   interest.wanted_at(time, sources)
