@@ -2,6 +2,7 @@
 // queries after a random delay.
 
 import ./agenda { Agenda }
+import ./answers { CheckAnswers, Checked, Window, names }
 import ./feeds { Change, Feeds }
 import ./filter { Filter }
 import ./message { Query, Report }
@@ -19,11 +20,7 @@ pub type Listener<Group: Key + Copy + Owned, Source: Key + Copy + Owned> {
   last_report: MonotonicTime,
   // When to answer a general query. This is the distant future if none is waiting.
   general_answer_due: MonotonicTime,
-  // The sources that the latest checks have asked about, which are all answered for together.
-  checked: Map<Group, Filter<Source>>,
-  check_answer_due: MonotonicTime,
-  // The same for earlier checks, whose answers are due at a time that wouldn't do for the latest.
-  checked_earlier: Agenda<Map<Group, Filter<Source>>>,
+  check_answers: CheckAnswers<Group, Source>,
 }
   // Nothing has more copies to come than the present timing calls for, whichever one it began with.
   claim every entry in @repeats.waiting() {
@@ -48,9 +45,7 @@ pub fn Listener.new(timing: Timing = Timing {}) -> Listener<Group, Source> {
     hearing_since: MonotonicTime.distant_future(),
     last_report: MonotonicTime.distant_past(),
     general_answer_due: MonotonicTime.distant_future(),
-    checked: Map(),
-    check_answer_due: MonotonicTime.distant_future(),
-    checked_earlier: Agenda.new(),
+    check_answers: CheckAnswers.new(),
   }
 }
 
@@ -249,26 +244,16 @@ pub fn Listener.hear_query(edit self, query: Query<Group, Source>, now: Monotoni
   claim @timing == if query.check is none { query.timing } else { old @timing }
 
   (earliest, latest) = (now + query.hold_time(), now + query.response_time())
-  due = earliest + random_delay(latest - earliest, draw)
+  drawn = earliest + random_delay(latest - earliest, draw)
   match query.check {
     none => {
       @adopt(query.timing)
-      @general_answer_due = min(@general_answer_due, due)
+      @general_answer_due = min(@general_answer_due, drawn)
     }
-    some(check) => {
-      if not (earliest <= @check_answer_due <= latest) {
-        if not @checked.is_empty() {
-          @checked_earlier.add(@check_answer_due, replace(edit @checked, Map()))
-        }
-
-        @check_answer_due = due
-      }
-
-      // Sources that aren't wanted are noted too. The listener may join one in the next moment, and
-      // its report could overtake the check.
-      earlier = @checked.swap_remove(check.group) else Filter.nothing()
-      @checked[check.group] = earlier.union(check.sources)
-    }
+    // Sources that aren't wanted are noted too. The listener may join one in the next moment, and
+    // its report could overtake the check.
+    some(check) =>
+      @check_answers.add(check.group, check.sources, Window { earliest, drawn, latest })
   }
 }
 
@@ -289,8 +274,7 @@ pub fn Listener.next_tick(self) -> MonotonicTime {
     if @will_answer(group, source, time) { result <= time }
   }
 
-  next_check_answer = min(@check_answer_due, @checked_earlier.next_due())
-  min(@repeats.next_due(), min(@general_answer_due, next_check_answer))
+  min(@repeats.next_due(), min(@general_answer_due, @check_answers.next_due()))
 }
 
 // Returns the reports that are due, for the caller to send. It does no harm to call it early.
@@ -329,7 +313,7 @@ pub fn Listener.tick(edit self, now: MonotonicTime) -> List<Report<Group, Source
 }
 
 fn Listener.take_answers(edit self, now: MonotonicTime) -> List<Report<Group, Source>> {
-  due = @take_due_checks(now)
+  due = @check_answers.take_due(now)
   if now < @general_answer_due { return @answer_checks(due) }
 
   // This covers the checks that are due too.
@@ -342,24 +326,7 @@ fn Listener.take_answers(edit self, now: MonotonicTime) -> List<Report<Group, So
   answers
 }
 
-fn Listener.take_due_checks(edit self, now: MonotonicTime) -> List<Map<Group, Filter<Source>>> {
-  claim every group: Group, source: Source, earliest: MonotonicTime, latest: MonotonicTime {
-    if (old self).will_answer_check(group, source, earliest, latest) {
-      (now < latest and @will_answer_check(group, source, earliest, latest))
-        or (earliest <= now and any checked in result { names(checked, group, source) })
-    }
-  }
-
-  var due = @checked_earlier.take_due(now)
-  if now >= @check_answer_due {
-    due.push(replace(edit @checked, Map()))
-    @check_answer_due = MonotonicTime.distant_future()
-  }
-
-  due
-}
-
-fn Listener.answer_checks(self, due: [Map<Group, Filter<Source>>]) -> List<Report<Group, Source>> {
+fn Listener.answer_checks(self, due: [Checked<Group, Source>]) -> List<Report<Group, Source>> {
   claim every report in result { @is_truthful(report) }
   claim every group: Group, source: Source {
     if @wants(group, source) and any checked in due { names(checked, group, source) } {
@@ -420,18 +387,7 @@ pub spec fn Listener.will_answer_check(
   earliest: MonotonicTime,
   latest: MonotonicTime,
 ) -> Bool {
-  (earliest <= @check_answer_due <= latest and names(@checked, group, source))
-    or any entry in @checked_earlier.waiting() {
-      earliest <= entry.due <= latest and names(entry.item, group, source)
-    }
-}
-
-spec fn names<Group: Key + Copy + Owned, Source: Key + Copy + Owned>(
-  checked: Map<Group, Filter<Source>>,
-  group: Group,
-  source: Source,
-) -> Bool {
-  checked.get(group) is some(sources) and sources.has(source)
+  @check_answers.has(group, source, earliest, latest)
 }
 
 // No answer that was owed has been forgotten or put off, and no check's has been brought forward.

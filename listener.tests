@@ -1,3 +1,4 @@
+import ./answers { holds_nothing }
 import ./helpers { at, check_query, drops, general_query, wants }
 import ./message { Check }
 import ./timing { draws }
@@ -130,8 +131,7 @@ test "nothing is kept of a check once it's answered" {
     expect listener.tick(at(source * 10s + 1s)) == [wants("news", Filter.only([source]))]
   }
 
-  expect listener.checked.is_empty()
-  expect listener.checked_earlier.take_due(MonotonicTime.distant_future()).is_empty()
+  expect holds_nothing(listener.check_answers)
 }
 
 test "a check is answered for just the sources that are asked about and wanted" {
