@@ -220,7 +220,9 @@ fn Gateway.start_check(
   sources = @sources_to_check(group, dropped, now, cutoff)
   if sources.is_empty() { return none }
 
-  copies_left = @copies_after_first(group, sources, now)
+  // Finding out walks the sources, and only matters at a robustness of 1.
+  could_overtake = timing.robustness == 1 and @could_overtake(group, sources, now)
+  copies_left = timing.copies_after_first(could_overtake)
   if edit @interests.get(group) is some(interest) {
     interest.shorten(sources, cutoff)
     @watch.note(group, sources, cutoff)
@@ -259,21 +261,15 @@ fn Gateway.sources_to_check(
   dropped.difference(running).union(outlasting)
 }
 
-// A report that has only just renewed a source may reach another gateway after the check, and undo
-// it there. So that check gets a second copy, even if the robustness allows for no losses. So
-// does one on a source that's ending or has ended here, whose last report can't be dated.
-fn Gateway.copies_after_first(
-  self,
-  group: Group,
-  sources: Filter<Source>,
-  now: MonotonicTime,
-) -> Int {
+// Whether a report that has only just renewed a source could reach another gateway after this
+// check, and undo it there. If a source is ending or has ended here, its last report can't be
+// dated, and so might be one.
+fn Gateway.could_overtake(self, group: Group, sources: Filter<Source>, now: MonotonicTime) -> Bool {
   timing = @election.own_timing
-  if timing.robustness > 1 { return timing.robustness - 1 }
   settled = now - timing.overtaking_limit() + timing.interest_timeout()
   dated = lasting_past(@interests, group, sources, now + timing.check_timeout())
   recent = lasting_past(@interests, group, sources, settled)
-  if recent.is_empty() and sources.difference(dated).is_empty() { 0 } else { 1 }
+  not recent.is_empty() or not sources.difference(dated).is_empty()
 }
 
 // Takes in another gateway's query. The gateway's own, if the channel echoes them, are ignored.

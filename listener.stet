@@ -13,8 +13,9 @@ pub type Listener<Group: Key + Copy + Owned, Source: Key + Copy + Owned> {
   pub readonly timing: Timing,
   filters: Feeds<Group, Source>,
   repeats: Agenda<Repeat<Group, Source>>,
-  // When it first changed what it wants, or has since rejoined. It may have missed the checks from
-  // before that.
+  // It may have missed the checks from before this time. Nobody tells it when its link came up, so
+  // it goes by its first report, or the latest rejoin since. Until that report it can't vouch for
+  // any time at all, so this is the distant future.
   hearing_since: MonotonicTime,
   // When it last sent a report, which may still be on its way.
   last_report: MonotonicTime,
@@ -145,13 +146,14 @@ fn Listener.announce(
   take dropped: Filter<Source>,
   now: MonotonicTime,
 ) -> Report<Group, Source> {
+  // This replaces the distant future at the first report, and later reports leave it alone.
   @hearing_since = min(@hearing_since, now)
-  if @timing.robustness > 1 {
-    repeat = Repeat { group, changed: wanted.union(dropped), copies_left: @timing.robustness - 1 }
-    @repeats.add(now + @timing.repeat_interval, repeat)
-  } else if @could_overtake(wanted, dropped, now) {
-    repeat = Repeat { group, changed: wanted.union(dropped), copies_left: 1 }
-    @repeats.add(now + @timing.overtaking_limit(), repeat)
+
+  copies_left = @timing.copies_after_first(@could_overtake(wanted, dropped, now))
+  if copies_left > 0 {
+    // A copy that isn't there to cover a loss only has to wait for what was overtaken.
+    wait = if @timing.robustness > 1 { @timing.repeat_interval } else { @timing.overtaking_limit() }
+    @repeats.add(now + wait, Repeat { group, changed: wanted.union(dropped), copies_left })
   }
 
   @last_report = now
@@ -208,7 +210,10 @@ pub fn Listener.rejoin(edit self, now: MonotonicTime) -> List<Report<Group, Sour
 
   claim every entry in (old @repeats).waiting() { @repeats.holds(entry) }
 
+  // It may have missed checks until now. If it has never reported, it keeps the distant future, so
+  // that its first join still counts as one.
   @hearing_since = max(@hearing_since, now)
+
   var reports = List<Report<Group, Source>>()
   groups = @groups()
   for at, group in groups {
@@ -259,8 +264,9 @@ pub fn Listener.hear_query(edit self, query: Query<Group, Source>, now: Monotoni
 
 fn Listener.adopt(edit self, timing: Timing) {
   if timing.robustness < @timing.robustness {
-    // Even a robustness of 1 keeps one copy, in case the report overtook another message.
-    most = max(timing.robustness - 1, 1)
+    // It no longer knows which reports could have overtaken something, so it assumes that all
+    // could.
+    most = timing.copies_after_first(could_overtake: true)
     @repeats.edit_items(repeat => { repeat.copies_left = min(repeat.copies_left, most) })
   }
 

@@ -81,6 +81,12 @@ pub fn Timing.check_response_time(self) -> Duration { @repeat_interval / 2 }
 // answers a check, or a gateway could hear the answer first, and then count down in vain.
 pub fn Timing.overtaking_limit(self) -> Duration { @repeat_interval / 4 }
 
+// How many copies follow a change, a rejoin or a check. A message that could overtake an earlier
+// one, which would then undo it, needs a copy even if the robustness allows for no losses.
+pub fn Timing.copies_after_first(self, could_overtake: Bool) -> Int {
+  max(@robustness - 1, Int(could_overtake))
+}
+
 // The time between a new gateway's first few general queries.
 pub fn Timing.startup_interval(self) -> Duration { max(@query_interval / 4, @response_time) }
 

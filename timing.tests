@@ -30,3 +30,10 @@ expect random_delay(10s, 0) == 0s
 expect random_delay(10s, draws / 2) == 5s
 expect random_delay(10s, draws - 1) == 10s - 10us
 expect random_delay(1_000_000h, draws / 4) == 250_000h
+
+test "a message that could overtake another has a copy, even at a robustness of 1" {
+  (robustness, usual, if_overtaking) = each((1, 0, 1), (2, 1, 1), (3, 2, 2))
+  timing = Timing { robustness }
+  expect timing.copies_after_first(false) == usual
+  expect timing.copies_after_first(true) == if_overtaking
+}
