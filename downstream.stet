@@ -18,8 +18,8 @@ pub fn Downstream.new(
   claim identical(result.gateway, old gateway)
 
   // A `proved require` would have each user prove the whole package again, for their own types.
-  claim if (old gateway).interests.is_empty() and (old gateway).is_watched(now) {
-    result.is_watched(now)
+  claim if (old gateway).interests.is_empty() and (old gateway).has_steady_clock(now) {
+    result.has_steady_clock(now)
       and every group: Group, source: Source { not result.is_relayed(group, source) }
   }
 
@@ -35,7 +35,8 @@ pub fn Downstream.hear_report(
   report: Report<Group, Source>,
   now: MonotonicTime,
 ) -> (Query<Group, Source>?, Change<Group, Source>?) {
-  claim feeds.leads_to(result.1, old @relayed.told, @relayed.told) and @keeps_watch(old self, now)
+  claim feeds.is_only_change(result.1, old @relayed.told, @relayed.told)
+    and @keeps_watch(old self, now)
   claim every group: Group, source: Source {
     if @is_relayed(group, source) {
       (old self).is_relayed(group, source) or @gateway.forwards(group, source, now)
@@ -78,7 +79,7 @@ pub fn Downstream.tick(edit self, now: MonotonicTime) -> List<Query<Group, Sourc
 // Nothing stops before this time.
 pub fn Downstream.next_end(self) -> MonotonicTime {
   claim every time: MonotonicTime {
-    if @is_watched(time) and time < result { @is_exact(time) }
+    if @has_steady_clock(time) and time < result { @is_exact(time) }
   }
 
   @relayed.next_due()
@@ -86,19 +87,22 @@ pub fn Downstream.next_end(self) -> MonotonicTime {
 
 // Returns what has stopped.
 pub fn Downstream.take_ended(edit self, now: MonotonicTime) -> List<Change<Group, Source>> {
-  claim feeds.names_groups_once(result) and feeds.lead_to(result, old @relayed.told, @relayed.told)
+  claim feeds.names_groups_once(result)
+    and feeds.add_up_to(result, old @relayed.told, @relayed.told)
   claim identical(@gateway, old @gateway)
-  claim if (old self).is_watched(now) {
-    @is_watched(now) and @is_exact(now) and feeds.starts_nothing(result)
+  claim if (old self).has_steady_clock(now) {
+    @has_steady_clock(now) and @is_exact(now) and feeds.starts_nothing(result)
   }
 
   @relayed.take_changes(@gateway.interests, now)
 }
 
 pub fn Downstream.take_changes(edit self, now: MonotonicTime) -> List<Change<Group, Source>> {
-  claim feeds.lead_to(result, old @gateway.watch.told, @gateway.watch.told)
+  claim feeds.add_up_to(result, old @gateway.watch.told, @gateway.watch.told)
   claim identical(@relayed, old @relayed) and @gateway.differs_only_in_watch(old @gateway)
-  claim if (old self).is_watched(now) { @is_watched(now) and @gateway.has_told_all(now) }
+  claim if (old self).has_steady_clock(now) {
+    @has_steady_clock(now) and @gateway.has_told_all(now)
+  }
 
   @gateway.take_changes(now)
 }
@@ -107,9 +111,10 @@ pub spec fn Downstream.is_relayed(self, group: Group, source: Source) -> Bool {
   feeds.has(@relayed.told, group, source)
 }
 
-// Neither watch can miss a change from `now` on, and all that's forwarded has been relayed.
-pub spec fn Downstream.is_watched(self, now: MonotonicTime) -> Bool {
-  @gateway.is_watched(now)
+// What holds while the caller's clock doesn't go backward: neither watch can miss a change from
+// `now` on, and all that's forwarded has been relayed.
+pub spec fn Downstream.has_steady_clock(self, now: MonotonicTime) -> Bool {
+  @gateway.has_steady_clock(now)
     and @relayed.follows(@gateway.interests, now)
     and every group: Group, source: Source {
       if @gateway.forwards(group, source, now) { @is_relayed(group, source) }
@@ -129,5 +134,5 @@ spec fn Downstream.keeps_watch(
   now: MonotonicTime,
 ) -> Bool {
   identical(@gateway.watch.told, before.gateway.watch.told)
-    and if before.is_watched(now) { @is_watched(now) }
+    and if before.has_steady_clock(now) { @has_steady_clock(now) }
 }

@@ -83,7 +83,7 @@ pub spec fn any_stops<Group: Key + Copy + Owned, Source: Key + Copy + Owned>(
 }
 
 // The changes name just the sources that differ.
-pub spec fn lead_to<Group: Key + Copy + Owned, Source: Key + Copy + Owned>(
+pub spec fn add_up_to<Group: Key + Copy + Owned, Source: Key + Copy + Owned>(
   changes: [Change<Group, Source>],
   before: Feeds<Group, Source>,
   after: Feeds<Group, Source>,
@@ -95,8 +95,8 @@ pub spec fn lead_to<Group: Key + Copy + Owned, Source: Key + Copy + Owned>(
   }
 }
 
-// The same, for at most one change.
-pub spec fn leads_to<Group: Key + Copy + Owned, Source: Key + Copy + Owned>(
+// This change names just the sources that differ. If there's no change, none do.
+pub spec fn is_only_change<Group: Key + Copy + Owned, Source: Key + Copy + Owned>(
   found: Change<Group, Source>?,
   before: Feeds<Group, Source>,
   after: Feeds<Group, Source>,

@@ -49,7 +49,7 @@ pub fn Gateway.new(
   claim result.is_querier(now) and result.next_tick() == now
   claim result.general_query_due() == now and result.id == id and result.timing == timing
   claim result.election.own_timing == timing and result.election.next_query_timing == timing
-  claim result.is_watched(now) and result.watch.told.is_empty()
+  claim result.has_steady_clock(now) and result.watch.told.is_empty()
 
   Gateway {
     id,
@@ -103,8 +103,8 @@ pub fn Gateway.groups(self, now: MonotonicTime) -> List<Group> {
 // differs comes once, in no particular order.
 pub fn Gateway.take_changes(edit self, now: MonotonicTime) -> List<Change<Group, Source>> {
   claim feeds.names_groups_once(result)
-  claim feeds.lead_to(result, old @watch.told, @watch.told)
-  claim if (old self).is_watched(now) { @is_watched(now) and @has_told_all(now) }
+  claim feeds.add_up_to(result, old @watch.told, @watch.told)
+  claim if (old self).has_steady_clock(now) { @has_steady_clock(now) and @has_told_all(now) }
   claim @differs_only_in_watch(old self)
 
   @watch.take_changes(@interests, now)
@@ -114,7 +114,7 @@ pub fn Gateway.take_changes(edit self, now: MonotonicTime) -> List<Change<Group,
 // that edits the gateway.
 pub fn Gateway.next_change(self) -> MonotonicTime {
   claim every time: MonotonicTime {
-    if @is_watched(time) and time < result { @has_told_all(time) }
+    if @has_steady_clock(time) and time < result { @has_told_all(time) }
   }
 
   @watch.next_due()
@@ -461,8 +461,11 @@ fn sweep<Group: Key + Copy + Owned, Source: Key + Copy + Owned>(
 
 pub spec fn Gateway.general_query_due(self) -> MonotonicTime { @election.next_general_query }
 
-// No change from `now` on can be missed.
-pub spec fn Gateway.is_watched(self, now: MonotonicTime) -> Bool { @watch.follows(@interests, now) }
+// The caller's clock hasn't gone backward, as far as the changes are concerned: none from `now` on
+// can be missed. A new gateway has this, and keeps it through all calls whose times are in order.
+pub spec fn Gateway.has_steady_clock(self, now: MonotonicTime) -> Bool {
+  @watch.follows(@interests, now)
+}
 
 // The changes that have been collected add up to just what's forwarded.
 pub spec fn Gateway.has_told_all(self, now: MonotonicTime) -> Bool {
@@ -476,7 +479,8 @@ pub spec fn Gateway.differs_only_in_watch(self, before: Gateway<Group, Source>) 
 }
 
 pub spec fn Gateway.keeps_watch(self, before: Gateway<Group, Source>, now: MonotonicTime) -> Bool {
-  identical(@watch.told, before.watch.told) and if before.is_watched(now) { @is_watched(now) }
+  identical(@watch.told, before.watch.told)
+    and if before.has_steady_clock(now) { @has_steady_clock(now) }
 }
 
 // One of its own checks is running for this source, and no report has wanted it since that began.

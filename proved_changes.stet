@@ -16,7 +16,7 @@ pub type Follower {
   // The table is right until it's time to ask again.
   claim if @now < @gateway.next_change() { @agrees() }
 
-  claim @gateway.is_watched(@now)
+  claim @gateway.has_steady_clock(@now)
   claim every group: Int, source: Int {
     feeds.has(@kept, group, source) == feeds.has(@gateway.watch.told, group, source)
   }

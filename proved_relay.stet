@@ -28,7 +28,7 @@ pub type Operator {
   // The table is right until it's time to ask again.
   claim if @now < @relay.next_change() { @agrees() }
 
-  claim @relay.is_watched(@now)
+  claim @relay.has_steady_clock(@now)
   claim every channel: Int, group: Int, source: Int {
     feeds.has(@kept, (channel, group), source) == @relay.has_told(channel, group, source)
   }

@@ -62,7 +62,7 @@ pub fn Relay.channels(self) -> List<Channel> { @downstream.keys() }
 // The channels that should get a message that this source sent to this group, in no particular
 // order.
 pub fn Relay.forwards_to(self, group: Group, source: Source, now: MonotonicTime) -> List<Channel> {
-  claim if @is_watched(now) {
+  claim if @has_steady_clock(now) {
     every channel: Channel {
       result.has(channel) == @forwards(channel, group, source, now)
     }
@@ -100,7 +100,7 @@ pub fn Relay.add_channel(
   if @downstream.has(channel) { fail :name_in_use }
   var gateway = Gateway<Group, Source>.new(id, now, timing)
   if @removed.swap_remove(channel) is some(told) { gateway.inherit(told, now) }
-  prove gateway.interests.is_empty() and gateway.is_watched(now)
+  prove gateway.interests.is_empty() and gateway.has_steady_clock(now)
   downstream = Downstream.new(gateway, now)
   @schedule.update(channel, downstream)
   @downstream[channel] = downstream
@@ -114,8 +114,8 @@ pub fn Relay.remove_channel(
 ) -> List<Outgoing<Channel, Group, Source>> {
   claim not @downstream.has(channel)
   claim @keeps_watch(old self, now) and @keeps_others(old self, channel)
-  claim if (old self).is_watched(now) { @has_reported(old self, result, now) }
-  claim if (old self).is_watched(now) and (old @downstream).has(channel) { @is_exact(now) }
+  claim if (old self).has_steady_clock(now) { @has_reported(old self, result, now) }
+  claim if (old self).has_steady_clock(now) and (old @downstream).has(channel) { @is_exact(now) }
 
   downstream = @downstream.swap_remove(channel) else return []
   @schedule.ticks.cancel(channel)
@@ -134,7 +134,7 @@ pub fn Relay.remove_channel(
 
   // If a tick is overdue, a source of this channel may only seem to have another.
   reports = departures + @drop_ended(now)
-  prove if (old self).is_watched(now) {
+  prove if (old self).has_steady_clock(now) {
     @upstream.has_dropped(old @upstream, reports) and @is_exact(now)
   }
 
@@ -150,7 +150,7 @@ pub fn Relay.hear_report(
   now: MonotonicTime,
 ) -> List<Outgoing<Channel, Group, Source>> {
   claim @keeps_watch(old self, now) and @keeps_others(old self, channel)
-  claim if (old self).is_watched(now) { @has_reported(old self, result, now) }
+  claim if (old self).has_steady_clock(now) { @has_reported(old self, result, now) }
 
   edit downstream = @downstream.get(channel) else return []
   (check, started) = downstream.hear_report(report, now)
@@ -205,8 +205,11 @@ pub fn Relay.hear_upstream_query(
 // is overdue, its departures are returned too.
 pub fn Relay.rejoin(edit self, now: MonotonicTime) -> List<Outgoing<Channel, Group, Source>> {
   claim @keeps_watch(old self, now) and @keeps_gateways(old self)
-  claim if (old self).is_watched(now) { @has_reported(old self, result, now) and @is_exact(now) }
-  claim if (old self).is_watched(now) { @is_all_asked_for(result, now) }
+  claim if (old self).has_steady_clock(now) {
+    @has_reported(old self, result, now) and @is_exact(now)
+  }
+
+  claim if (old self).has_steady_clock(now) { @is_all_asked_for(result, now) }
   claim every message in result { message is :upstream(_) }
 
   // The departures come first, or the listener could ask for what has ended.
@@ -217,7 +220,7 @@ pub fn Relay.rejoin(edit self, now: MonotonicTime) -> List<Outgoing<Channel, Gro
 // When `tick` may next have work to do. Ask again after each call that edits the relay.
 pub fn Relay.next_tick(self) -> MonotonicTime {
   claim every time: MonotonicTime {
-    if @is_watched(time) and time < result { @is_exact(time) }
+    if @has_steady_clock(time) and time < result { @is_exact(time) }
   } by {
     exact_if_channels_are(self, time)
   }
@@ -231,7 +234,9 @@ pub fn Relay.next_tick(self) -> MonotonicTime {
 // Returns the messages that are due on every channel. It does no harm to call it early.
 pub fn Relay.tick(edit self, now: MonotonicTime) -> List<Outgoing<Channel, Group, Source>> {
   claim @keeps_watch(old self, now) and @keeps_feeds(old self, now)
-  claim if (old self).is_watched(now) { @has_reported(old self, result, now) and @is_exact(now) }
+  claim if (old self).has_steady_clock(now) {
+    @has_reported(old self, result, now) and @is_exact(now)
+  }
 
   // The departures come first, or the listener's answers could ask for what has ended.
   departures = @drop_ended(now)
@@ -241,7 +246,7 @@ pub fn Relay.tick(edit self, now: MonotonicTime) -> List<Outgoing<Channel, Group
   reports = to_upstream<Channel, Group, Source>(departures + answers)
 
   sent = reports + @tick_gateways(now)
-  prove if (old self).is_watched(now) { @is_exact(now) }
+  prove if (old self).has_steady_clock(now) { @is_exact(now) }
   prove every group: Group, source: Source {
     any_wants(sent, group, source)
         == (asks_for(first, group, source) or asks_for(second, group, source))
@@ -282,7 +287,7 @@ fn Relay.tick_gateway(
 // Returns the departures for all that has ended on its last channel.
 fn Relay.drop_ended(edit self, now: MonotonicTime) -> List<Report<Group, Source>> {
   claim @keeps_watch(old self, now) and @keeps_gateways(old self)
-  claim if (old self).is_watched(now) {
+  claim if (old self).has_steady_clock(now) {
     @upstream.has_dropped(old @upstream, result) and @is_exact(now)
   }
 
@@ -290,8 +295,11 @@ fn Relay.drop_ended(edit self, now: MonotonicTime) -> List<Report<Group, Source>
   due = @schedule.ends.due_by(now)
   for at, channel in due {
     invariant @keeps_watch(old self, now) and @keeps_gateways(old self)
-    invariant if (old self).is_watched(now) { @upstream.has_dropped(old @upstream, departures) }
-    invariant if (old self).is_watched(now) {
+    invariant if (old self).has_steady_clock(now) {
+      @upstream.has_dropped(old @upstream, departures)
+    }
+
+    invariant if (old self).has_steady_clock(now) {
       every other, downstream in @downstream { downstream.is_exact(now) or due[at..].has(other) }
     }
 
@@ -312,7 +320,7 @@ fn Relay.drop_ended_on(
     other == channel or identical(@downstream.get(other), (old @downstream).get(other))
   }
 
-  claim if (old self).is_watched(now) {
+  claim if (old self).has_steady_clock(now) {
     @upstream.has_dropped(old @upstream, result)
       and @downstream.get(channel) is some(downstream)
       and downstream.is_exact(now)

@@ -16,8 +16,8 @@ pub fn Relay.take_changes(
   edit self,
   now: MonotonicTime,
 ) -> List<ChannelChange<Channel, Group, Source>> {
-  claim if (old self).is_watched(now) {
-    @is_watched(now) and @has_told_all(now) and @has_told_just(old self, result)
+  claim if (old self).has_steady_clock(now) {
+    @has_steady_clock(now) and @has_told_all(now) and @has_told_just(old self, result)
   }
 
   claim @differs_only_in_changes(old self)
@@ -26,11 +26,11 @@ pub fn Relay.take_changes(
   due = @schedule.changes.due_by(now)
   for at, channel in due {
     invariant @differs_only_in_changes(old self)
-    invariant if (old self).is_watched(now) {
-      @is_watched(now) and @has_told_just(old self, changes)
+    invariant if (old self).has_steady_clock(now) {
+      @has_steady_clock(now) and @has_told_just(old self, changes)
     }
 
-    invariant if (old self).is_watched(now) {
+    invariant if (old self).has_steady_clock(now) {
       every other: Channel, group: Group, source: Source {
         @has_told(other, group, source)
           == if due[..at].has(other) {
@@ -46,7 +46,7 @@ pub fn Relay.take_changes(
     prove @has_told_just(before, found) and @keeps_feeds(old self, now)
     prove every other: Channel, group: Group, source: Source {
       was_told = before.has_told(other, group, source)
-      if (old self).is_watched(now) and @has_told(other, group, source) != was_told {
+      if (old self).has_steady_clock(now) and @has_told(other, group, source) != was_told {
         was_told == (old self).has_told(other, group, source)
       }
     }
@@ -82,14 +82,17 @@ fn Relay.take_changes_on(
   channel: Channel,
   now: MonotonicTime,
 ) -> List<Change<Group, Source>> {
-  claim @differs_only_in_changes(old self) and if (old self).is_watched(now) { @is_watched(now) }
+  claim @differs_only_in_changes(old self)
+    and if (old self).has_steady_clock(now) { @has_steady_clock(now) }
   claim every other: Channel, group: Group, source: Source {
     (was_told, is_told) =
       ((old self).has_told(other, group, source), @has_told(other, group, source))
     if other == channel {
       feeds.any_starts(result, group, source) == (is_told and not was_told)
         and feeds.any_stops(result, group, source) == (was_told and not is_told)
-        and if (old self).is_watched(now) { is_told == @forwards(channel, group, source, now) }
+        and if (old self).has_steady_clock(now) {
+          is_told == @forwards(channel, group, source, now)
+        }
     } else {
       is_told == was_told
     }
@@ -110,7 +113,7 @@ fn Relay.take_changes_on(
 // that edits the relay.
 pub fn Relay.next_change(self) -> MonotonicTime {
   claim every time: MonotonicTime {
-    if @is_watched(time) and time < result { @has_told_all(time) }
+    if @has_steady_clock(time) and time < result { @has_told_all(time) }
   } by {
     told_unless_due(self, time)
   }

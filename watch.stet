@@ -55,7 +55,7 @@ pub fn Watch.take_changes(
   now: MonotonicTime,
 ) -> List<Change<Group, Source>> {
   claim feeds.names_groups_once(result)
-  claim feeds.lead_to(result, old @told, @told) and @idle_since is none
+  claim feeds.add_up_to(result, old @told, @told) and @idle_since is none
   claim if (old self).follows(interests, now) {
     @follows(interests, now)
       and every group: Group, source: Source { @is_right(interests, group, source, now) }
@@ -67,7 +67,7 @@ pub fn Watch.take_changes(
   for group, sources in due {
     invariant feeds.names_groups_once(changes)
       and every change in changes { not _rest.has(change.group) }
-    invariant @keeps_timers(waiting) and feeds.lead_to(changes, old @told, @told)
+    invariant @keeps_timers(waiting) and feeds.add_up_to(changes, old @told, @told)
     invariant every other: Group, source: Source {
       if not _rest.has(other) and feeds.has(due, other, source) {
         @is_settled(interests, other, source, now)
@@ -166,7 +166,7 @@ pub fn Watch.compare(
     }
   }
 
-  claim feeds.leads_to(result, old @told, @told)
+  claim feeds.is_only_change(result, old @told, @told)
 
   before = feeds.among(@told, group, sources)
   after = lasting_past(interests, group, sources, now)

@@ -2,9 +2,10 @@
 
 part of relay
 
-// No change from `now` on can be missed. That's always so, unless the caller's clock goes backward.
-pub spec fn Relay.is_watched(self, now: MonotonicTime) -> Bool {
-  (every _, downstream in @downstream { downstream.is_watched(now) })
+// The caller's clock hasn't gone backward, as far as any channel is concerned: no change from `now`
+// on can be missed. A new relay has this, and keeps it through all calls whose times are in order.
+pub spec fn Relay.has_steady_clock(self, now: MonotonicTime) -> Bool {
+  (every _, downstream in @downstream { downstream.has_steady_clock(now) })
     and every channel, _ in @removed { @schedule.changes.is_due(channel, now) }
 }
 
@@ -68,7 +69,7 @@ pub spec fn Relay.keeps_watch(
   before: Relay<Channel, Group, Source>,
   now: MonotonicTime,
 ) -> Bool {
-  (if before.is_watched(now) { @is_watched(now) })
+  (if before.has_steady_clock(now) { @has_steady_clock(now) })
     and every channel: Channel, group: Group, source: Source {
       @has_told(channel, group, source) == before.has_told(channel, group, source)
     }
@@ -174,7 +175,7 @@ pub proof fn wants_all_forwarded<Channel: Key + Copy + Owned, Group: Key + Copy 
   now: MonotonicTime,
 ) {
   claim every group: Group, source: Source {
-    if relay.is_watched(now) and relay.forwards_anywhere(group, source, now) {
+    if relay.has_steady_clock(now) and relay.forwards_anywhere(group, source, now) {
       relay.listener().wants(group, source)
     }
   }
@@ -201,7 +202,7 @@ proof fn told_unless_due<Channel: Key + Copy + Owned, Group: Key + Copy + Owned,
   now: MonotonicTime,
 ) {
   claim every channel: Channel, group: Group, source: Source {
-    if relay.is_watched(now) and not relay.schedule.changes.is_due(channel, now) {
+    if relay.has_steady_clock(now) and not relay.schedule.changes.is_due(channel, now) {
       relay.has_told(channel, group, source) == relay.forwards(channel, group, source, now)
     }
   }
