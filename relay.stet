@@ -241,17 +241,19 @@ pub fn Relay.tick(edit self, now: MonotonicTime) -> List<Outgoing<Channel, Group
   // The departures come first, or the listener's answers could ask for what has ended.
   departures = @drop_ended(now)
   answers = @upstream.tick(now)
-  spec first = departures
-  spec second = answers
+
+  // Joining the two lists uses them up, and the proof below still needs them.
+  spec sent_departures = departures
+  spec sent_answers = answers
   reports = to_upstream<Channel, Group, Source>(departures + answers)
 
   sent = reports + @tick_gateways(now)
   prove if (old self).has_steady_clock(now) { @is_exact(now) }
   prove every group: Group, source: Source {
     any_wants(sent, group, source)
-        == (asks_for(first, group, source) or asks_for(second, group, source))
+        == (asks_for(sent_departures, group, source) or asks_for(sent_answers, group, source))
       and any_drops(sent, group, source)
-        == (gives_up(first, group, source) or gives_up(second, group, source))
+        == (gives_up(sent_departures, group, source) or gives_up(sent_answers, group, source))
   }
 
   sent

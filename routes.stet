@@ -59,6 +59,9 @@ fn Carriers.has_any(self, source: Source) -> Bool {
   claim result == any channel: Channel { @has(channel, source) }
 
   listing = @listing.get(source) else return not @excluding.is_empty()
+
+  // A channel carries it if it's in one of these sets and not the other, so some channel does
+  // exactly when the sets differ.
   listing != @excluding
 }
 

@@ -19,7 +19,8 @@ pub fn Upstream.new(timing: Timing) -> Upstream<Channel, Group, Source> {
 }
 
 // Takes in a channel's change. Returns a report if it's the first to start a source, or the last to
-// stop one.
+// stop one. The change must be exact, as a Watch's are: it starts only sources that the channel
+// doesn't carry, and stops only those that it does.
 pub fn Upstream.follow(
   edit self,
   channel: Channel,
@@ -42,8 +43,13 @@ pub fn Upstream.follow(
     }
   }
 
+  // So starting a source and stopping one both come down to flipping it. Routes can do that without
+  // looking at the channel's other sources, even if it goes between include and exclude mode.
   changed = change.started.union(change.stopped)
   @routes.toggle(channel, change.group, changed)
+
+  // Upstream, each of them is wanted if any channel carries it. The listener only reports those for
+  // which that's news.
   stopped = @routes.uncarried(change.group, changed)
   @listener.apply(
     Change { group: change.group, started: changed.difference(stopped), stopped },
