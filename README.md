@@ -170,7 +170,7 @@ These are proved with Ints for channels, groups and sources.
 
 A relay keeps the rules for a gateway and a listener too, but that's only tested, since no proof says that it passes each message and tick on to them. What's proved of a relay starts from what its gateways forward.
 
-**A source that a listener wants stays forwarded** (proved_channel.stet). That's at every moment, once the listener's join has had time to arrive, and at any gateway, whether or not it's asking. It holds from one general query to the next and through takeovers, even one where it goes back to another timing, whatever other listeners exclude or drop, however their departures overlap, whenever the listener rejoins, and in any order of delivery.
+**A source that a listener wants stays forwarded** (proofs/wanted_source.stet). That's at every moment, once the listener's join has had time to arrive, and at any gateway, whether or not it's asking. It holds from one general query to the next and through takeovers, even one where it goes back to another timing, whatever other listeners exclude or drop, however their departures overlap, whenever the listener rejoins, and in any order of delivery.
 
 If the listener rejoins after a break, the source is forwarded again once the rejoin has had time to arrive, whatever happened to either side in the break. A gateway that restarts with the channel's timing, and is ticked at once, forwards it again after a response time, a round trip and a tick's lateness.
 
@@ -180,7 +180,7 @@ The proof assumes that:
 - Gateways with lower ids send their general queries with this gateway's timing. If it was made with another, none of those is on its way as it takes over. So the proof doesn't cover a gateway that defers to one which changes the channel's timing.
 - The timeouts, and the clock, are nowhere near the limits of a `MonotonicTime`.
 
-These are in proved.stet:
+These are in proofs/proved.stet:
 - **Interest ends at exactly its timeout,** if no earlier report gave that source longer, no later one wants or drops it, and no check names it, whatever other messages and ticks come between.
 - **The last departure ends a feed** at the querier, within the check's timeout, if no later report wants it. However late the ticks are, no copy of the check says that it's answered, unless an earlier check that was answered still has copies to send.
 - **A departure is checked.** The querier checks every source that's dropped, even one that it isn't forwarding, unless its own check for that source is still running and unanswered. Any other gateway that hears the check ends the feed within the check's timeout, if no report renews it. That a feed still ends when a stale report arrives after the check is only tested.
@@ -190,7 +190,7 @@ These are in proved.stet:
 - **A rejoin restores every feed.** Once any gateway hears the reports that `rejoin` returns, all that the listener wants has at least a whole timeout left there. Those reports change no other deadline, shorten none and start no check. A later copy can start one, because it drops whatever the listener has left since. That the copies are sent is only tested.
 - `filter` agrees with `forwards`, and holds until `next_expiry` if nothing more is heard.
 
-These hold after any calls, in any order, however late the ticks are, if times never go backward (proved_changes.stet, proved_relay.stet and the claims in relay.stet):
+These hold after any calls, in any order, however late the ticks are, if times never go backward (proofs/follower.stet, proofs/operator.stet and the claims in relay.stet):
 - **A table that starts empty and applies every change agrees with what's forwarded,** each time that changes are collected, and at every moment before `next_change()`. That goes for a gateway, and for a relay whose channels come and go. The changes name no source that hasn't changed, and a gateway's name no group twice.
 - **A relay wants upstream exactly what at least one of its channels forwards,** after each tick, rejoin or channel's removal, and at every moment before `next_tick()`. While a tick is overdue, it still wants all of that, and may also want sources that have ended.
 - No upstream report asks for a source that has ended everywhere, or drops one that's forwarded anywhere. A report, a tick, a rejoin or a removal that changes what's wanted upstream returns the joins and departures for it.

@@ -3,11 +3,11 @@
 // An Operator is a caller that runs a real Relay, and keeps a table from its changes. Its methods
 // are all the things that can happen, in any order, with ticks as late as you like.
 
-import ./feeds { Change, Feeds }
-import ./message { GatewayId, Query, Report }
-import ./proved_changes { apply_all }
-import ./relay { ChannelChange, Outgoing, Relay, any_starts_on, any_stops_on, wants_all_forwarded }
-import ./timing { Draw, Timing }
+import ../feeds { Change, Feeds }
+import ../message { GatewayId, Query, Report }
+import ../relay { ChannelChange, Outgoing, Relay, any_starts_on, any_stops_on, wants_all_forwarded }
+import ../timing { Draw, Timing }
+import ./follower { apply_all }
 
 pub type Operator {
   pub readonly now: MonotonicTime,

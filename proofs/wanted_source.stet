@@ -6,11 +6,11 @@
 // and general queries whenever they like, or go quiet for ever, so the gateway here is the querier
 // at some times and not at others.
 
-import ./filter { Filter }
-import ./gateway { Gateway }
-import ./listener { Listener }
-import ./message { GatewayId, Query, Report }
-import ./timing { Draw, Timing }
+import ../filter { Filter }
+import ../gateway { Gateway }
+import ../listener { Listener }
+import ../message { GatewayId, Query, Report }
+import ../timing { Draw, Timing }
 
 // The longest that a message takes, and the most that a tick is late.
 pub data Limits { latency: Duration, lateness: Duration }

@@ -3,10 +3,10 @@
 // A Follower is a caller that keeps a table from a real Gateway's changes. Its methods are all the
 // things that can happen, in any order, with ticks as late as you like.
 
-import ./feeds { Change, Feeds, any_starts, any_stops }
-import ./gateway { Gateway }
-import ./message { GatewayId, Query, Report }
-import ./timing { Timing }
+import ../feeds { Change, Feeds, any_starts, any_stops }
+import ../gateway { Gateway }
+import ../message { GatewayId, Query, Report }
+import ../timing { Timing }
 
 pub type Follower {
   pub readonly now: MonotonicTime,

@@ -1,8 +1,8 @@
 // One run of each law, to show that what it requires can be met.
 
-import ./filter { Filter }
-import ./helpers { at }
-import ./timing { Timing, draws }
+import ../filter { Filter }
+import ../helpers { at }
+import ../timing { Timing, draws }
 
 fn wanting(take filter: Filter<Int>) -> Listener<Int, Int> {
   var listener = Listener<Int, Int>.new()

@@ -1,10 +1,10 @@
 // The rules that take several calls, on both sides, to state. This file is only here for its
-// proofs, and the package's users can't import it. proved_channel.stet follows a source over time.
+// proofs, and the package's users can't import it. wanted_source.stet follows a source over time.
 
-import ./gateway { Gateway, says_answered }
-import ./listener { Listener, asks_for }
-import ./message { Query, Report }
-import ./timing { Draw }
+import ../gateway { Gateway, says_answered }
+import ../listener { Listener, asks_for }
+import ../message { Query, Report }
+import ../timing { Draw }
 
 // Somebody leaves, and `stayer` still wants the source. Either the source loses no time, or it's
 // still forwarded when the slowest answer arrives, and that answer renews it in full.

@@ -1,7 +1,7 @@
 // One run of the proof, to show that what it requires can be met.
 
-import ./filter { Filter }
-import ./helpers { at }
+import ../filter { Filter }
+import ../helpers { at }
 
 test "a table follows a feed from its start to its timeout" {
   var follower = Follower.new(5, at(0s), Timing {})

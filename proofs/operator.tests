@@ -1,7 +1,7 @@
 // One run of the proof, to show that what it requires can be met.
 
-import ./filter { Filter }
-import ./helpers { at }
+import ../filter { Filter }
+import ../helpers { at }
 
 test "a feed is relayed until one channel times out and the other is removed" {
   var operator = Operator.new(Timing {}, at(0s))

@@ -1,9 +1,9 @@
 // The proof would be empty if time couldn't pass, as when a node asked for ticks without end, or if
 // the limits could never be met. These runs show that neither is so.
 
-import ./helpers { at }
-import ./message { Check }
-import ./timing { draws }
+import ../helpers { at }
+import ../message { Check }
+import ../timing { draws }
 
 const start = at(longest_timeout * 10)
 const slowest = Limits { latency: 250ms - 1us, lateness: 0s }
