@@ -1,5 +1,5 @@
 import random
-import ./helpers { at, check_query, drops, general_query, tick_until, wants }
+import ./helpers { at, check_query, drops, general_query, random_filter, tick_until, wants }
 
 fn new_gateway(id: GatewayId = 5) -> Gateway<Text, Int> { Gateway.new(id, at(0s)) }
 
@@ -421,12 +421,6 @@ test "checks stay short while everything is dropped each second, and a viewer ke
   }
 }
 
-// Names some of the three sources that are in fashion.
-fn random_filter(edit rng: random.Rng, newest: Int, exclude_chance: F64) -> Filter<Int> {
-  named = rng.sample([newest - 2, newest - 1, newest], rng.below(3))
-  if rng.chance(exclude_chance) { Filter.all_but(named) } else { Filter.only(named) }
-}
-
 test "only sources that a report has lately named are listed in a check, or kept" (seed: u32) {
   var rng = random.new(seed), elapsed = 0s, last_named = Map<Int, Duration>()
   timing = Timing { robustness: 1 + rng.below(3), query_interval: 5s, response_time: 1s }
@@ -434,8 +428,9 @@ test "only sources that a report has lately named are listed in a check, or kept
   (wants_rest, drops_rest) = ([0.0, 0.02, 0.3][rng.below(3)], [0.0, 0.5, 1.0][rng.below(3)])
   for step in 0..400 {
     elapsed += [0s, 100ms, 400ms, 1s][rng.below(4)]
-    wanted = random_filter(edit rng, step / 4, wants_rest)
-    dropped = random_filter(edit rng, step / 4, drops_rest)
+    in_fashion = [step / 4 - 2, step / 4 - 1, step / 4]
+    wanted = random_filter(edit rng, in_fashion, exclude_chance: wants_rest)
+    dropped = random_filter(edit rng, in_fashion, exclude_chance: drops_rest)
     for source in wanted.listed() + dropped.listed() { last_named[source] = elapsed }
     for check in checks_until(edit gateway, Report { group: "news", wanted, dropped }, elapsed) {
       for source in check.sources.listed() {

@@ -1,3 +1,4 @@
+import random
 import ./feeds { Change }
 import ./filter { Filter }
 import ./gateway { Gateway }
@@ -6,6 +7,17 @@ import ./timing { Timing }
 
 // The time that's this long after a test starts.
 pub fn at(elapsed: Duration) -> MonotonicTime { MonotonicTime.distant_past() + 1000h + elapsed }
+
+// Lists up to `most` of these sources.
+pub fn random_filter(
+  edit rng: random.Rng,
+  sources: [Int],
+  most: Size = 2,
+  exclude_chance: F64 = 0.2,
+) -> Filter<Int> {
+  named = rng.sample(sources, rng.below(most + 1))
+  if rng.chance(exclude_chance) { Filter.all_but(named) } else { Filter.only(named) }
+}
 
 pub fn wants(group: Str, take wanted: Filter<Int>) -> Report<Text, Int> {
   Report { group, wanted, dropped: Filter.nothing() }

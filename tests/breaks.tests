@@ -1,11 +1,10 @@
 // A listener's link breaks, and it rejoins when the link comes back. Messages take no time.
 
 import listening { Filter, Gateway, Listener, Query, Report, draws }
+import ../helpers { at }
 
 const group = 7
 const source = 1
-
-fn at(elapsed: Duration) -> MonotonicTime { MonotonicTime.distant_past() + 1000h + elapsed }
 
 type Channel {
   now: MonotonicTime = at(0s),

@@ -1,11 +1,10 @@
 // When the last listener leaves, the feed has to end at every gateway, whatever the querier knew.
 
 import listening { Check, Filter, Gateway, Listener, Query, Report, draws }
+import ../helpers { at }
 
 const group = 7
 const source = 1
-
-fn at(elapsed: Duration) -> MonotonicTime { MonotonicTime.distant_past() + 1000h + elapsed }
 
 fn send(
   report: Report<Int, Int>,

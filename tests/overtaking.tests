@@ -2,12 +2,11 @@
 // wrong.
 
 import listening { Filter, Gateway, Listener, Query, Timing, draws }
+import ../helpers { at }
 
 const timing = Timing { robustness: 1 }
 const group = 7
 const source = 1
-
-fn at(elapsed: Duration) -> MonotonicTime { MonotonicTime.distant_past() + 1000h + elapsed }
 
 type Pair { querier: Gateway<Int, Int>, second: Gateway<Int, Int> }
 

@@ -3,16 +3,18 @@
 
 import listening { Check, Filter, Gateway, Outgoing, Query, Relay, Report, Timing, draws }
 import random
+import ../helpers { at, random_filter }
 
 const channel_count = 3
 const group_count = 2
 
 // No list names the last source, so it stands for all the others.
 const source_count = 4
+const named = [0, 1, 2]
 
 type Run {
   rng: random.Rng,
-  now: MonotonicTime = MonotonicTime.distant_past() + 1000h,
+  now: MonotonicTime = at(0s),
   relay: Relay<Int, Int, Int>,
   // It gets the same calls, but its changes are never collected.
   twin: Relay<Int, Int, Int>,
@@ -28,15 +30,10 @@ fn random_timing(edit rng: random.Rng) -> Timing {
   Timing { robustness: rng.below(3) + 1, query_interval: [3s, 8s][rng.below(2)], response_time: 1s }
 }
 
-fn random_filter(edit rng: random.Rng) -> Filter<Int> {
-  named = rng.sample([0, 1, 2], rng.below(3))
-  if rng.chance(0.2) { Filter.all_but(named) } else { Filter.only(named) }
-}
-
 fn random_query(edit rng: random.Rng) -> Query<Int, Int> {
   (from, timing) = (u64(4 + rng.below(3)), random_timing(edit rng))
   if rng.chance(0.3) { return Query { from, timing, check: none } }
-  (group, sources) = (rng.below(group_count), random_filter(edit rng))
+  (group, sources) = (rng.below(group_count), random_filter(edit rng, named))
   Query { from, timing, check: Check { group, sources, is_answered: rng.chance(0.2) } }
 }
 
@@ -107,7 +104,7 @@ fn Run.remove(edit self, channel: Int) {
 }
 
 fn Run.hear_report(edit self, channel: Int) {
-  (wanted, dropped) = (random_filter(edit @rng), random_filter(edit @rng))
+  (wanted, dropped) = (random_filter(edit @rng, named), random_filter(edit @rng, named))
   report = Report { group: @rng.below(group_count), wanted, dropped }
   var expected = List<(Int, Query<Int, Int>)>()
   if edit @gateways.get(channel) is some(gateway) {

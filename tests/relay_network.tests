@@ -2,10 +2,11 @@
 
 import listening { Filter, Gateway, Listener, Outgoing, Query, Relay, Report, Timing, draws }
 import random
+import ../helpers { at, random_filter }
 
 type Channel = up | a | b
 
-const start = MonotonicTime.distant_past() + 1000h
+const start = at(0s)
 const group = 0
 
 // Each channel has one listener.
@@ -118,8 +119,7 @@ test "what's wanted always gets through, and what isn't ends after a check on ea
   var network = Network.new(seed, channel => timings[Int(channel)])
   network.wait_until(start)
   for _ in 0..40 {
-    named = network.rng.sample([0, 1, 2], network.rng.below(4))
-    filter = if network.rng.chance(0.3) { Filter.all_but(named) } else { Filter.only(named) }
+    filter = random_filter(edit network.rng, [0, 1, 2], most: 3, exclude_chance: 0.3)
     network.listen(Channel.all[network.rng.below(3)], filter)
     pause = [0s, 200ms, 1s, 3s, 6s, 100s][network.rng.below(6)]
     network.wait_until(network.now + pause)
@@ -135,8 +135,7 @@ test "a relay that's switched to a spare gateway, and rejoins, has every feed at
   timing = Timing { robustness: seed % 3 + 1 }
   var network = Network.new(seed, _ => timing)
   for _ in 0..20 {
-    named = network.rng.sample([0, 1, 2], network.rng.below(4))
-    filter = if network.rng.chance(0.3) { Filter.all_but(named) } else { Filter.only(named) }
+    filter = random_filter(edit network.rng, [0, 1, 2], most: 3, exclude_chance: 0.3)
     network.listen([Channel.a, Channel.b][network.rng.below(2)], filter)
     network.wait_until(network.now + [0s, 200ms, 1s, 3s, 100s][network.rng.below(5)])
     if network.rng.chance(0.5) { network.gateway = Gateway.new(1, network.now, timing) }

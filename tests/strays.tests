@@ -2,11 +2,10 @@
 // take no time.
 
 import listening { Filter, Gateway, GatewayId, Listener, Query, Report, Timing, draws }
+import ../helpers { at }
 
 const group = 7
 const source = 1
-
-fn at(elapsed: Duration) -> MonotonicTime { MonotonicTime.distant_past() + 1000h + elapsed }
 
 type Channel {
   gateways: List<Gateway<Int, Int>>,
