@@ -1,83 +1,62 @@
 // A listener's link breaks, and it rejoins when the link comes back. Messages take no time.
 
-import listening { Filter, Gateway, Listener, Query, Report, draws }
+import listening { Draw, Filter, Gateway, Listener, draws }
 import ../helpers { at }
+import ./simulation { Channel, Conditions, Delivery, Node, Nodes }
 
 const group = 7
 const source = 1
 
-type Channel {
-  now: MonotonicTime = at(0s),
-  gateway: Gateway<Int, Int> = Gateway.new(1, at(0s)),
-  listeners: List<Listener<Int, Int>> = [Listener.new(), Listener.new()],
-  // Whether each listener hears, and is heard.
-  is_linked: List<Bool> = [true, true],
-}
+// The node that neither hears nor is heard.
+type Break { unlinked: Node? = none }
 
-fn Channel.send_query(edit self, query: Query<Int, Int>) {
-  for index, is_linked in @is_linked {
-    if is_linked { @listeners[index].hear_query(query, @now, draws / 2) }
+Break is Conditions {
+  fn draw(edit self, _now: MonotonicTime) -> Draw { draws / 2 }
+
+  fn delay(edit self, delivery: Delivery, _now: MonotonicTime) -> Duration? {
+    if @unlinked == delivery.from or @unlinked == delivery.to { none } else { 0s }
   }
 }
 
-fn Channel.send_reports(edit self, index: Int, reports: [Report<Int, Int>]) {
-  if not @is_linked[index] { return }
-  for report in reports {
-    if @gateway.hear_report(report, @now) is some(check) { @send_query(check) }
-  }
+fn new_channel() -> Channel<Break> {
+  nodes = Nodes { gateways: [Gateway.new(1, at(0s))], listeners: [Listener.new(), Listener.new()] }
+  Channel { nodes, conditions: Break {} }
 }
 
-fn Channel.listen(edit self, index: Int, filter: Filter<Int>) {
-  report = @listeners[index].listen(group, filter, @now) else panic("it's a change")
-  @send_reports(index, [report])
-}
-
-fn Channel.wait_until(edit self, elapsed: Duration) {
-  loop {
-    next = min(@gateway.next_tick(), min(@listeners[0].next_tick(), @listeners[1].next_tick()))
-    if next > at(elapsed) { break }
-    @now = next
-    for query in @gateway.tick(@now) { @send_query(query) }
-    for index in 0..2 { @send_reports(index, @listeners[index].tick(@now)) }
-  }
-
-  @now = at(elapsed)
-}
-
-fn Channel.forwards_at(edit self, elapsed: Duration) -> Bool {
-  @wait_until(elapsed)
-  @gateway.forwards(group, source, @now)
+fn forwards_at(edit channel: Channel<Break>, elapsed: Duration) -> Bool {
+  channel.wait_until(elapsed)
+  channel.nodes.all_forward(group, source, channel.now)
 }
 
 test "a feed that's cut in a break comes back with the rejoin, or else with its copy" {
-  var channel = Channel {}
+  var channel = new_channel()
   channel.wait_until(1s)
-  for index in 0..2 { channel.listen(index, Filter.only([source])) }
+  for index in 0..2 { channel.listen(index, group, Filter.only([source])) }
   channel.wait_until(59s)
-  channel.is_linked[0] = false
+  channel.conditions.unlinked = :listener(0)
   channel.wait_until(60s)
-  channel.listen(1, Filter.nothing())
-  expect channel.forwards_at(62s - 1us) and not channel.forwards_at(62s)
-  expect not channel.forwards_at(65s)
+  channel.listen(1, group, Filter.nothing())
+  expect forwards_at(edit channel, 62s - 1us) and not forwards_at(edit channel, 62s)
+  expect not forwards_at(edit channel, 65s)
 
   is_lost = each(false, true)
-  channel.is_linked[0] = true
-  reports = channel.listeners[0].rejoin(channel.now)
-  if not is_lost { channel.send_reports(0, reports) }
-  for elapsed in [65s, 66s - 1us] { expect channel.forwards_at(elapsed) == not is_lost }
-  expect channel.forwards_at(66s) and channel.forwards_at(70s)
+  if not is_lost { channel.conditions.unlinked = none }
+  channel.rejoin(0)
+  channel.conditions.unlinked = none
+  for elapsed in [65s, 66s - 1us] { expect forwards_at(edit channel, elapsed) == not is_lost }
+  expect forwards_at(edit channel, 66s) and forwards_at(edit channel, 70s)
 
-  channel.listeners[0] = Listener.new()
-  expect channel.forwards_at(336s - 1us) and not channel.forwards_at(336s)
+  channel.nodes.listeners[0] = Listener.new()
+  expect forwards_at(edit channel, 336s - 1us) and not forwards_at(edit channel, 336s)
 }
 
 test "a join that's lost in a break is made good by the rejoin" {
-  var channel = Channel {}
+  var channel = new_channel()
   channel.wait_until(59s)
-  channel.is_linked[0] = false
-  channel.listen(0, Filter.only([source]))
-  expect not channel.forwards_at(65s)
-  channel.is_linked[0] = true
-  channel.send_reports(0, channel.listeners[0].rejoin(channel.now))
-  expect channel.forwards_at(65s)
+  channel.conditions.unlinked = :listener(0)
+  channel.listen(0, group, Filter.only([source]))
+  expect not forwards_at(edit channel, 65s)
+  channel.conditions.unlinked = none
+  channel.rejoin(0)
+  expect forwards_at(edit channel, 65s)
 }
