@@ -400,18 +400,29 @@ test "feeds time out though ticks are minutes late, and what's wanted comes back
   expect_lowest_id_asks(channel)
 }
 
-// With a robustness of 1, gateway 1's first query has gateway 2 time its feeds out after 14 s, and
-// the answers to its second may take until 14.7 s. That can happen again 10 s later, if an answer
-// overtakes the second query.
+// Gateway 1 takes over from gateway 0, with a robustness of 1. Its first query has the shorter of
+// their response times, which gateway 2 adopts. So gateway 2's feeds may time out before the
+// second query is answered, and are excused for just that long.
 fn wait_out_takeover(edit channel: Channel<Trial>) {
+  // The takeover is only noticed to within this, so each excuse has it as a margin on both sides.
+  step = 100ms
   while channel.nodes.gateways[1] is some(gateway) and not gateway.is_querier(channel.now) {
-    channel.wait(100ms)
+    channel.wait(step)
   }
 
-  for settled in [13.9s, 9.1s] {
-    channel.wait(settled)
+  // These are counted from the first query. An answer to it may come at once. An answer to the
+  // second may wait for two late ticks, and for the longest round trip that any links have.
+  (adopted, own) = (channel.conditions.timings[0], channel.conditions.timings[1])
+  timed_out = own.query_interval + min(adopted.response_time, own.response_time) * 2
+  renewed = own.query_interval + own.response_time + (late_tick + Links.longest_allowed.longest) * 2
+
+  // It can happen again a round later, if an answer overtakes the second query.
+  noticed = channel.now
+  for round in 0..2 {
+    asked = noticed + own.query_interval * round
+    channel.wait(asked + timed_out - step - channel.now)
     channel.conditions.unsettled_gateway = 2
-    channel.wait(0.9s)
+    channel.wait(renewed - timed_out + step * 2)
     channel.conditions.unsettled_gateway = none
   }
 }
