@@ -128,7 +128,11 @@ Trial is Conditions {
 
   fn is_ticked_early(edit self) -> Bool { @rng.chance(0.05) }
 
-  fn look(edit self, nodes: Nodes, time: MonotonicTime) { @expect_rules_hold(nodes, time) }
+  fn look_before(edit self, nodes: Nodes, time: MonotonicTime) {
+    @expect_rules_hold(nodes, time - 1us)
+  }
+
+  fn look_after(edit self, nodes: Nodes, time: MonotonicTime) { @expect_rules_hold(nodes, time) }
 }
 
 // When a source has to be forwarded from, if it has been wanted since then.

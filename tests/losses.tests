@@ -23,9 +23,8 @@ fn join<C: Conditions + Owned>(edit channel: Channel<C>) {
   for node in channel.nodes.all() { channel.hear(node, :report(report)) }
 }
 
-// It's a break even if the feed ends at the very moment that it's renewed.
 fn expect_no_break(nodes: Nodes, time: MonotonicTime) {
-  if nodes.listeners[0].wants(group, source) { expect nodes.all_forward(group, source, time + 1us) }
+  if nodes.listeners[0].wants(group, source) { expect nodes.all_forward(group, source, time) }
 }
 
 // From 55 s, Ann answers late, and her first few reports are lost.
@@ -55,7 +54,7 @@ WorstCase is Conditions {
 
   fn hears_before_ticking(self) -> Bool { true }
 
-  fn look(edit self, nodes: Nodes, time: MonotonicTime) { expect_no_break(nodes, time) }
+  fn look_before(edit self, nodes: Nodes, time: MonotonicTime) { expect_no_break(nodes, time) }
 }
 
 test "lost reports and slow queries cut nothing, with a response time just under the interval" {
@@ -112,12 +111,12 @@ Lossy is Conditions {
 
   fn hears_before_ticking(self) -> Bool { true }
 
-  fn look(edit self, nodes: Nodes, time: MonotonicTime) { expect_no_break(nodes, time) }
+  fn look_before(edit self, nodes: Nodes, time: MonotonicTime) { expect_no_break(nodes, time) }
 }
 
-fn run_with_losses(edit rng: random.Rng) {
+fn run_with_losses(edit rng: random.Rng, spares_queries: Bool) {
   timing = random_timing(edit rng)
-  (spares_queries, chance) = (rng.chance(0.5), [0.3, 1.0][rng.below(2)])
+  chance = [0.3, 1.0][rng.below(2)]
   lossy = Lossy { timing, rng: random.new(rng.below(draws)), spares_queries, chance }
   var channel = Channel { nodes: new_nodes(timing, 1 + rng.below(2)), conditions: lossy }
   join(edit channel)
@@ -135,5 +134,12 @@ fn run_with_losses(edit rng: random.Rng) {
 
 test "with any one timing, as many losses as the robustness allows cut nothing" (seed: u32) {
   var rng = random.new(seed)
-  for _ in 0..20 { run_with_losses(edit rng) }
+  for _ in 0..20 { run_with_losses(edit rng, spares_queries: false) }
+}
+
+test "with any one timing, the losses cut nothing even if all are of reports to the querier" (
+  seed: u32,
+) {
+  var rng = random.new(seed)
+  for _ in 0..20 { run_with_losses(edit rng, spares_queries: true) }
 }

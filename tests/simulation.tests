@@ -11,7 +11,7 @@ pub type Node = gateway(Int) | listener(Int)
 pub data Nodes { gateways: List<Gateway<Int, Int>?>, listeners: List<Listener<Int, Int>> }
 
 pub type Message = report(Report<Int, Int>) | query(Query<Int, Int>)
-pub data Delivery { from: Node, to: Node, message: Message }
+pub data Delivery { from: Node, to: Node, message: read Message }
 
 // By default, messages take no time and no tick is late.
 pub trait Conditions {
@@ -32,9 +32,10 @@ pub trait Conditions {
   // Whether a message is heard before a tick that's due at the same moment.
   hears_before_ticking(self) -> Bool { false }
 
-  // Judges what's forwarded at this time. Between events a source can only end, so it's enough that
-  // this is called just before and after each.
-  look(edit self, _nodes: Nodes, _time: MonotonicTime) {}
+  // These judge what's forwarded as the clock reaches a time, and once all that's due then has been
+  // done. Between events a source can only end, so a break would show in the first.
+  look_before(edit self, _nodes: Nodes, _time: MonotonicTime) {}
+  look_after(edit self, _nodes: Nodes, _time: MonotonicTime) {}
 }
 
 pub data Channel<C: Conditions + Owned> {
@@ -43,7 +44,7 @@ pub data Channel<C: Conditions + Owned> {
   now: MonotonicTime = at(0s),
   // Each with its time of arrival, soonest first.
   in_flight: List<(MonotonicTime, Node, Message)> = [],
-  // How late each node's next tick is.
+  // The nodes whose next tick will be late, and by how much.
   overslept: Map<Node, Duration> = Map(),
   // All that the nodes have sent, each with its time.
   sent: List<(Duration, Message)> = [],
@@ -51,8 +52,10 @@ pub data Channel<C: Conditions + Owned> {
 
 // The gateways come first.
 pub fn Nodes.all(self) -> List<Node> {
-  List.filled_by(@gateways.size, index => Node.gateway(index))
-    + List.filled_by(@listeners.size, index => Node.listener(index))
+  count = @gateways.size
+  List.filled_by(count + @listeners.size, position => {
+    if position < count { Node.gateway(position) } else { Node.listener(position - count) }
+  })
 }
 
 pub fn Nodes.running_gateways(self) -> List<Gateway<Int, Int>> {
@@ -74,16 +77,17 @@ pub fn Channel.rejoin(edit self, index: Int) {
 }
 
 // Everyone hears a query, even its sender. Only the gateways need to hear a report.
-fn Channel.send(edit self, from: Node, message: Message) {
-  @sent.push((@now - at(0s), message))
+fn Channel.send(edit self, from: Node, take message: Message) {
   for to in @nodes.all() {
     if to is :listener(_) and message is :report(_) { continue }
     delay = @conditions.delay(Delivery { from, to, message }, @now) else continue
     @deliver_at(@now + delay, to, message)
   }
+
+  @sent.push((@now - at(0s), message))
 }
 
-pub fn Channel.deliver_at(edit self, arrives: MonotonicTime, to: Node, message: Message) {
+pub fn Channel.deliver_at(edit self, arrives: MonotonicTime, to: Node, take message: Message) {
   position = @in_flight.partition_point(other => other.0 <= arrives)
   @in_flight.insert(position, (arrives, to, message))
 }
@@ -106,15 +110,18 @@ pub fn Channel.hear(edit self, to: Node, message: Message) {
   }
 }
 
+fn Channel.is_delivery_due(self) -> Bool { @in_flight.first() is some(first) and first.0 <= @now }
+
 fn Channel.deliver_due(edit self) {
-  while @in_flight.first() is some(first) and first.0 <= @now {
+  while @is_delivery_due() {
     (_, to, message) = @in_flight.remove(0)
     if not @conditions.is_lost_on_arrival(to, @now) { @hear(to, message) }
   }
 }
 
 pub fn Channel.tick(edit self, node: Node) {
-  @overslept[node] = @conditions.lateness(@now)
+  lateness = @conditions.lateness(@now)
+  if lateness > 0s { @overslept[node] = lateness } else { @overslept.swap_remove(node) }
   match node {
     :listener(index) => for report in @nodes.listeners[index].tick(@now) {
       @send(node, :report(report))
@@ -144,20 +151,22 @@ pub fn Channel.wait(edit self, duration: Duration) {
   (end, nodes) = (@now + duration, @nodes.all())
   var next = @next_event(nodes)
   while next <= end {
-    if next > @now { @conditions.look(@nodes, next - 1us) }
+    if next > @now { @conditions.look_before(@nodes, next) }
     @now = next
-    if @conditions.hears_before_ticking() { @deliver_due() }
-    for node in nodes {
-      if @wake_time(node) <= @now or @conditions.is_ticked_early() { @tick(node) }
+    if not (@conditions.hears_before_ticking() and @is_delivery_due()) {
+      for node in nodes {
+        if @wake_time(node) <= @now or @conditions.is_ticked_early() { @tick(node) }
+      }
     }
 
     @deliver_due()
     next = @next_event(nodes)
-    if next > @now { @conditions.look(@nodes, @now) }
+    if next > @now { @conditions.look_after(@nodes, @now) }
   }
 
+  if end > @now { @conditions.look_before(@nodes, end) }
   @now = end
-  @conditions.look(@nodes, end)
+  @conditions.look_after(@nodes, end)
 }
 
 pub fn Channel.wait_until(edit self, elapsed: Duration) { @wait(at(elapsed) - @now) }

@@ -18,10 +18,8 @@ type Ann {
 Ann is Conditions {
   fn draw(edit self, _now: MonotonicTime) -> Draw { @next_draw }
 
-  // It's a pause even if the feed ends at the very moment that it's renewed.
-  fn look(edit self, nodes: Nodes, time: MonotonicTime) {
-    if nodes.listeners[0].wants(group, source)
-        and not nodes.all_forward(group, source, time + 1us) {
+  fn look_before(edit self, nodes: Nodes, time: MonotonicTime) {
+    if nodes.listeners[0].wants(group, source) and not nodes.all_forward(group, source, time) {
       @has_paused = true
     }
   }
