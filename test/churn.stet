@@ -2,6 +2,7 @@
 // source every five. If the sources that have ended cost anything, it would go far past its limits.
 
 import listening { Filter, Gateway, Outgoing, Query, Relay, Report }
+import ./stopwatch { timed }
 
 const start = MonotonicTime.distant_past() + 1000h
 const seconds = 1_000_000
@@ -52,14 +53,7 @@ fn through_a_relay() {
   })
 }
 
-fn is_quick(name: Str, run: fn()) -> Bool {
-  began = Clock.monotonic()
-  run()
-  taken = Clock.monotonic() - began
-  Console.print("{name.pad_end(10)}{seconds} seconds  {taken.ms()} ms")
-  taken <= 20s
-}
-
-fn main() -> u8 {
-  if is_quick("gateway", through_a_gateway) and is_quick("relay", through_a_relay) { 0 } else { 1 }
+fn main() {
+  timed("a gateway for {seconds} seconds", 20s, through_a_gateway)
+  timed("a relay for {seconds} seconds", 20s, through_a_relay)
 }

@@ -2,18 +2,12 @@
 // would go far past its time limit.
 
 import listening { Filter, Listener, Outgoing, Relay, Report, Timing }
+import ./stopwatch { timed }
 
 const start = MonotonicTime.distant_past() + 1000h
 const count = 100_000
 const channel_count = 1000
-
-fn timed(what: Str, work: fn()) {
-  began = Clock.monotonic()
-  work()
-  taken = Clock.monotonic() - began
-  Console.print("{what.pad_end(44)}{taken.ms()} ms")
-  if taken > 5s { panic("that was too slow") }
-}
+const time_limit = 5s
 
 fn join(group: Int) -> Report<Int, Int> {
   Report { group, wanted: Filter.only([1]), dropped: Filter.nothing() }
@@ -36,7 +30,7 @@ fn listener_with_many_groups() {
   var listener = Listener<Int, Int>.new()
   for group in 0..count { _ = listener.listen(group, Filter.only([1]), start + 1s) }
   _ = listener.tick(start + 2s)
-  timed("a listener with {count} groups", () => {
+  timed("a listener with {count} groups", time_limit, () => {
     expect_joins(listener.rejoin(start + 50s), count)
     expect_joins(listener.tick(start + 51s), count)
   })
@@ -47,7 +41,7 @@ fn listener_with_many_rejoins() {
   var listener = Listener<Int, Int>.new()
   _ = listener.listen(0, Filter.only([1]), start + 1s)
   _ = listener.tick(start + 2s)
-  timed("a listener with one group, {count} times", () => {
+  timed("a listener with one group, {count} times", time_limit, () => {
     for _ in 0..count { expect_joins(listener.rejoin(start + 50s), 1) }
     if listener.tick(start + 51s).size != count { panic("a copy was lost") }
   })
@@ -71,7 +65,7 @@ fn relay_with_many_groups() {
   }
 
   wait_until(edit relay, start + 50s)
-  timed("a relay with {count} groups", () => {
+  timed("a relay with {count} groups", time_limit, () => {
     expect_joins(upstream_reports(relay.rejoin(start + 50s)), count)
     expect_joins(upstream_reports(relay.tick(start + 51s)), count)
   })
@@ -89,7 +83,7 @@ fn relay_with_many_rejoins() {
   wait_until(edit relay, start + 200s)
   _ = relay.hear_report(0, join(0), start + 200s)
   wait_until(edit relay, start + 300s)
-  timed("a relay with one group, {count} times", () => {
+  timed("a relay with one group, {count} times", time_limit, () => {
     for index in 0..count {
       now = start + 300s + index * 1us
       expect_joins(upstream_reports(relay.rejoin(now)), 1)

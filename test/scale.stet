@@ -2,6 +2,7 @@
 // If each call walked all the feeds, it would go far past its time limit.
 
 import listening { Filter, Relay, Report }
+import ./stopwatch { timed }
 
 const start = MonotonicTime.distant_past() + 1000h
 
@@ -49,7 +50,10 @@ fn Run.wait_until(edit self, end: MonotonicTime) {
 
 fn follow(shape: Shape, count: Int) {
   var run = Run { shape, relay: Relay.new() }
-  for channel in 0..shape.channel_count { run.relay.add_channel(channel, 5, start) }
+  for channel in 0..shape.channel_count {
+    run.relay.add_channel(channel, 5, start) catch _ { panic("each has its own name") }
+  }
+
   for index in 0..count {
     now = start + index * 1ms
     run.wait_until(now)
@@ -64,16 +68,10 @@ fn follow(shape: Shape, count: Int) {
   if not run.relay.listener().groups().is_empty() { panic("a feed is still wanted upstream") }
 }
 
-fn main() -> u8 {
+fn main() {
   for shape in Shape.all {
-    for count in [100_000, 200_000] {
-      began = Clock.monotonic()
-      follow(shape, count)
-      taken = Clock.monotonic() - began
-      Console.print("{shape.name.pad_end(10)}{count} reports  {taken.ms()} ms")
-      if taken > 5s * (count / 100_000) { return 1 }
+    for (count, limit) in [(100_000, 5s), (200_000, 10s)] {
+      timed("{shape.name}, {count} reports", limit, () => follow(shape, count))
     }
   }
-
-  0
 }
