@@ -193,7 +193,7 @@ test "a check that could overtake a report is sent twice, even with a robustness
   expect gateway.tick(at(10s)).is_empty()
 }
 
-test "so is a check on a source whose last report can't be dated" {
+test "a check on a source whose last report can't be dated is sent twice, at a robustness of 1" {
   timing = Timing { robustness: 1 }
   var gateway = forwarding(Filter.only([1, 2]), timing)
   gateway.hear_query(Query { ..check_query(6, Filter.only([2])), timing }, at(10s))
@@ -275,7 +275,7 @@ test "a departure that overlaps a running check has only its other sources check
   }
 }
 
-test "a source that isn't forwarded is checked too, which doesn't start it" {
+test "a dropped source is checked even if it isn't forwarded, which doesn't start it" {
   var gateway = forwarding(Filter.nothing())
   dropped = each(Filter.only([1]), Filter.everything())
   check = check_query(5, dropped)

@@ -42,7 +42,7 @@ type Named = Int where 0 <= it <= 2
 type Second = Int where 0 <= it <= 5
 data Move { is_extension: Bool, is_exclude: Bool, sources: List<Named>, time: Second }
 
-test "it matches an array with a deadline for each source" (moves: List<Move>) {
+test "an interest matches an array with a deadline for each source" (moves: List<Move>) {
   var interest = Interest<Int>.new(), model = [0; 4]
   for move in moves {
     named = move.sources.map(source => Int(source))

@@ -1,7 +1,9 @@
 type Small = Int where 0 <= it <= 2
 data Toggle { channel: Small, is_exclude: Bool, sources: List<Small> }
 
-test "it matches a filter for each channel, and frees what nobody carries" (toggles: List<Toggle>) {
+test "routes match a filter for each channel, and free what nobody carries" (
+  toggles: List<Toggle>,
+) {
   var routes = Routes<Int, Text, Int>.new(), model = List.filled(3, Filter<Int>.nothing())
   for toggle in toggles {
     named = toggle.sources.map(source => Int(source))

@@ -352,7 +352,7 @@ test "what isn't wanted ends within a check, though a gateway has just restarted
   change_filters_after_restarts(setup)
 }
 
-test "it ends too in a run where two gateways' checks cross an answer" {
+test "what isn't wanted ends, though two gateways' checks cross an answer after a restart" {
   setup = Setup { seed: 250001, robustness: 2, links: :jittery, has_late_ticks: false }
   change_filters_after_restarts(setup)
 }

@@ -137,9 +137,7 @@ test "with any one timing, as many losses as the robustness allows cut nothing" 
   for _ in 0..20 { run_with_losses(edit rng, spares_queries: false) }
 }
 
-test "with any one timing, the losses cut nothing even if all are of reports to the querier" (
-  seed: u32,
-) {
+test "with any one timing, as many lost reports as the robustness allows cut nothing" (seed: u32) {
   var rng = random.new(seed)
   for _ in 0..20 { run_with_losses(edit rng, spares_queries: true) }
 }

@@ -56,7 +56,7 @@ test "a gateway that's slow to hear a check doesn't cut off the listener that st
   expect pair.second.forwards(group, source, at(100s))
 }
 
-test "nor does it cut off one that joins while the check is on its way" {
+test "a gateway that's slow to hear a check doesn't cut off a listener that joins meanwhile" {
   var pair = forwarding_pair(), joiner = Listener<Int, Int>.new(timing)
   check = pair.start_check(at(10s))
 
